@@ -1,0 +1,65 @@
+// The directed graph that an algorithm runs on.
+
+pub module
+
+// An edge that leaves some node. A graph without weights uses () as its Weight.
+pub data Edge<Weight = ()> { to: Int, weight: Weight }
+
+// Nodes are numbered from 0. Each keeps its outgoing edges in the order that they were added, and
+// may have edges to itself, or several to one neighbor.
+pub type Graph<Weight: Owned + Copy = ()> { outgoing: List<List<Edge<Weight>>> }
+
+// A number was given for a node that the graph doesn't have.
+pub data UnknownNode { node: Int }
+
+UnknownNode is Shown {
+  fn text(self) -> Text { "the graph has no node {@node}" }
+}
+
+// Makes a graph with no edges.
+pub fn Graph.new(node_count: Size) -> Graph<Weight> {
+  Graph { outgoing: List.filled(node_count, List<Edge<Weight>>()) }
+}
+
+// Makes a graph without weights, that has an edge for each (from, to) pair.
+pub fn from_pairs(node_count: Size, pairs: [(Int, Int)]) -> Graph fails UnknownNode {
+  var graph = Graph<()>.new(node_count)
+  for (from, to) in pairs { graph.add_edge(from, to, ()) }
+  graph
+}
+
+pub fn Graph.node_count(self) -> Size { @outgoing.size }
+
+pub fn Graph.has_node(self, node: Int) -> Bool { 0 <= node < @outgoing.size }
+
+pub fn Graph.edges_from(self, node: Int) -> [Edge<Weight>] {
+  require @has_node(node)
+
+  @outgoing[node]
+}
+
+// Adds a node with no edges, and returns its number.
+pub fn Graph.add_node(edit self) -> Int {
+  @outgoing.push([])
+  @outgoing.size - 1
+}
+
+// Adds an edge that goes one way.
+pub fn Graph.add_edge(edit self, from: Int, to: Int, take weight: Weight) fails UnknownNode {
+  if not @has_node(from) { fail UnknownNode { node: from } }
+  if not @has_node(to) { fail UnknownNode { node: to } }
+  @outgoing[from].push(Edge { to, weight })
+}
+
+// Returns the graph with an opposite edge of the same weight added for each edge, even for one that
+// already has an opposite. A node's new edges come after its own.
+pub fn Graph.both_ways(self) -> Graph<Weight> {
+  var outgoing = copy @outgoing
+  for from, edges in @outgoing {
+    for edge in edges {
+      outgoing[edge.to].push(Edge { to: from, weight: edge.weight })
+    }
+  }
+
+  Graph { outgoing }
+}

@@ -1,0 +1,36 @@
+fn neighbors(graph: Graph, node: Int) -> List<Int> { graph.edges_from(node).map(edge => edge.to) }
+
+test "edges keep their order, with loops and repeats" {
+  graph = from_pairs(3, [(0, 2), (0, 0), (1, 0), (0, 2)])
+  expect graph.node_count() == 3
+  expect neighbors(graph, 0) == [2, 0, 2] and neighbors(graph, 1) == [0]
+  expect neighbors(graph, 2).is_empty()
+}
+
+test "an edge needs a node at each end" {
+  var graph = Graph<Int>.new(2)
+  missing = each(-1, 2, Int.min_value(), Int.max_value())
+  expect graph.add_edge(0, missing, 5) fails UnknownNode { node } and node == missing
+  expect graph.add_edge(missing, 0, 5) fails UnknownNode { node } and node == missing
+  expect graph.edges_from(0).is_empty()
+}
+
+expect from_pairs(0, [(0, 0)]) fails UnknownNode { node: 0 }
+expect "{UnknownNode { node: 7 }}" == "the graph has no node 7"
+
+test "a graph can grow a node at a time" {
+  var graph = Graph<Text>.new(0)
+  expect graph.add_node() == 0 and graph.add_node() == 1
+  graph.add_edge(1, 0, "ferry")
+  expect graph.edges_from(1) == [Edge<Text> { to: 0, weight: "ferry" }]
+}
+
+test "both_ways adds each edge's opposite, with its weight" {
+  var graph = Graph<Int>.new(3)
+  graph.add_edge(0, 1, 10)
+  graph.add_edge(1, 2, 20)
+  both = graph.both_ways()
+  expect both.edges_from(0) == [Edge { to: 1, weight: 10 }]
+  expect both.edges_from(1) == [Edge { to: 2, weight: 20 }, Edge { to: 0, weight: 10 }]
+  expect both.edges_from(2) == [Edge { to: 1, weight: 20 }]
+}
