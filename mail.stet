@@ -1,0 +1,44 @@
+// Carries messages from one round to the next. A round posts them to an Outbox, which is then
+// sorted into the Mail that the next round reads.
+
+// A message, and the node that it's for.
+pub data Letter<Message> { to: Int, message: Message }
+
+// The messages that a round has sent so far.
+internal type Outbox<Message: Owned + Copy> { letters: List<Letter<Message>> }
+
+// Every node's inbox. The messages lie end to end, in order of their recipients, so that a round's
+// cost depends on how much was sent, and not on the size of the graph.
+internal type Mail<Message: Owned + Copy> { recipients: List<Int>, messages: List<Message> }
+
+internal fn Outbox.new() -> Outbox<Message> { Outbox { letters: [] } }
+
+internal fn Outbox.post(edit self, take letter: Letter<Message>) { @letters.push(letter) }
+
+internal fn Outbox.into_mail(take self) -> Mail<Message> {
+  var letters = take @letters
+
+  // The sort is stable, so each inbox stays in the order that its messages were posted.
+  letters.sort_by_int(letter => letter.to)
+  recipients = letters.map(letter => letter.to)
+  var messages = List<Message>()
+  for letter in take letters { messages.push(letter.message) }
+  Mail { recipients, messages }
+}
+
+internal fn Mail.empty() -> Mail<Message> { Mail { recipients: [], messages: [] } }
+
+internal fn Mail.message_count(self) -> Size { @messages.size }
+
+internal fn Mail.inbox(self, node: Int) -> [Message] {
+  start = @recipients.partition_point(recipient => recipient < node)
+  end = @recipients.partition_point(recipient => recipient <= node)
+  @messages[start..end]
+}
+
+// Returns the nodes whose inboxes aren't empty, in ascending order.
+internal fn Mail.nodes_with_mail(self) -> List<Int> {
+  var nodes = copy @recipients
+  nodes.dedup()
+  nodes
+}

@@ -1,0 +1,27 @@
+type Address = Int where 0 <= it < 5
+
+test "each inbox has its node's messages, in the order that they were posted" (
+  posts: List<(Address, Text)>,
+) {
+  var outbox = Outbox<Text>.new()
+  for (to, message) in posts { outbox.post(Letter { to, message }) }
+  mail = outbox.into_mail()
+
+  expect mail.message_count() == posts.size
+  expect mail.nodes_with_mail() == [0, 1, 2, 3, 4].filter(node => posts.any(post => post.0 == node))
+  for node in -1..=5 {
+    expect mail.inbox(node) == posts.filter(post => post.0 == node).map(post => post.1)
+  }
+}
+
+// A long list is sorted by another method than a short one.
+test "a large batch keeps its order too" {
+  var outbox = Outbox<Int>.new()
+  for n in 0..20_000 { outbox.post(Letter { to: n * 7 % 1000, message: n }) }
+  mail = outbox.into_mail()
+  for first in 0..1000 {
+    expect mail.inbox(first * 7 % 1000) == List.filled_by(20, i => first + i * 1000)
+  }
+}
+
+expect Mail<Int>.empty().inbox(0).is_empty() and Mail<Int>.empty().nodes_with_mail().is_empty()
