@@ -1,0 +1,75 @@
+import ./graphs
+
+fn unconnected(node_count: Size) -> Graph { Graph.new(node_count) }
+
+fn spread_largest(node: Node<Int>, inbox: [Int]) -> Outcome<Int, Int> {
+  largest = max(node.state, inbox.max() else node.state)
+  if node.round > 0 and largest == node.state { return Outcome { state: largest } }
+  Outcome { state: largest, messages: node.to_neighbors(largest) }
+}
+
+test "a value travels one edge in each round, and only nodes with mail wake" {
+  graph = graphs.from_pairs(4, [(0, 1), (1, 2)])
+  report = Run.new(graph, Algorithm { step: spread_largest }, node => [9, 1, 2, 3][node]).finish()
+  expect report.states == [9, 9, 9, 3]
+  expect report.rounds == [
+    Activity { steps: 4, messages_sent: 2 },
+    Activity { steps: 2, messages_sent: 1, messages_delivered: 2 },
+    Activity { steps: 1, messages_delivered: 1 },
+  ]
+
+  expect report.activity() == Activity { steps: 7, messages_sent: 3, messages_delivered: 3 }
+}
+
+test "a graph with no nodes is finished before any round" {
+  run = Run.new(unconnected(0), Algorithm { step: spread_largest }, _ => 0)
+  expect run.is_finished() and run.finish().rounds.is_empty()
+}
+
+// In round 0, every node writes twice to node 1. A state lists the steps that its node took.
+fn write_to_node_1(node: Node<List<Text>>, inbox: [Text]) -> Outcome<List<Text>, Text> {
+  state = node.state + ["{node.round}:{inbox.join(",")}"]
+  if node.round > 0 { return Outcome { state } }
+  Outcome { state, messages: ["z", "a"].map(tag => Letter { to: 1, message: "{node.id}{tag}" }) }
+}
+
+test "messages arrive once, in the next round, by sender and then as sent" {
+  report = Run.new(unconnected(3), Algorithm { step: write_to_node_1 }, _ => []).finish()
+  expect report.states[1] == ["0:", "1:0z,0a,1z,1a,2z,2a"]
+  expect report.states[0] == ["0:"] and report.states[2] == ["0:"]
+}
+
+fn count_down(node: Node<Int>, _inbox: [Int]) -> Outcome<Int, Int> {
+  Outcome { state: node.state - 1, stays_awake: node.state > 1 }
+}
+
+test "a node that stays awake keeps the run going without any mail" {
+  report = Run.new(unconnected(2), Algorithm { step: count_down }, node => [3, 1][node]).finish()
+  expect report.states == [0, 0] and report.rounds.map(round => round.steps) == [2, 1, 1]
+}
+
+fn stay_up_for_own_letter(node: Node<Int>, inbox: [Int]) -> Outcome<Int, Int> {
+  if node.round > 0 { return Outcome { state: node.state + inbox.sum() } }
+  Outcome { state: 0, messages: [Letter { to: node.id, message: 5 }], stays_awake: true }
+}
+
+test "a node that's awake and has mail takes one step" {
+  report = Run.new(unconnected(1), Algorithm { step: stay_up_for_own_letter }, _ => 0).finish()
+  expect report.states == [5] and report.activity().steps == 2
+}
+
+// Every node counts its steps and writes to node 0. In round 2, node 1 also writes to `to`.
+fn misaddress(node: Node<Int>, _inbox: [Int], to: Int) -> Outcome<Int, Int> {
+  var messages: List<Letter<Int>> = [Letter { to: 0, message: node.round }]
+  if node.round == 2 and node.id == 1 { messages.push(Letter { to, message: 0 }) }
+  Outcome { state: node.state + 1, messages, stays_awake: true }
+}
+
+test "a message to a node that doesn't exist fails the run" {
+  to = each(-1, 3, Int.min_value(), Int.max_value())
+  run = Run.new(unconnected(3), Algorithm { step: misaddress(_, _, to) }, _ => 0)
+  expect run.finish() fails problem and problem == BadAddress { round: 2, from: 1, to }
+}
+
+expect "{BadAddress { round: 2, from: 1, to: 9 }}"
+  == "in round 2, node 1 addressed node 9, which the graph doesn't have"
