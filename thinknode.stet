@@ -98,7 +98,31 @@ pub fn Run.new(
 
 pub fn Run.is_finished(self) -> Bool { @awake.is_empty() and @mail.message_count() == 0 }
 
-// Plays rounds until the run is finished. It never returns if the algorithm never settles.
+// Each node's state, by its number.
+pub fn Run.states(self) -> [State] { @states }
+
+pub fn Run.graph(self) -> read Graph<Weight> { @graph }
+
+// The rounds that have been played.
+pub fn Run.rounds(self) -> [Activity] { @rounds }
+
+// The nodes that will take a step in the next round even if they have no mail, in ascending order.
+pub fn Run.awake_nodes(self) -> [Int] { @awake }
+
+// The messages that a node will be given in the next round.
+pub fn Run.inbox(self, node: Int) -> [Message] { @mail.inbox(node) }
+
+// Plays that many more rounds and pauses, or stops early if the run finishes. A round that fails
+// changes nothing, so the run stays paused just before it.
+pub fn Run.advance(edit self, round_count: Size = 1) fails BadAddress {
+  for _ in 0..round_count {
+    if @is_finished() { return }
+    @play_round()
+  }
+}
+
+// Plays rounds until the run is finished. It never returns if the algorithm never settles, so use
+// `advance` to set a limit.
 pub fn Run.finish(take self) -> Report<State, Weight> fails BadAddress {
   var run = take self
   while not run.is_finished() { run.play_round() }

@@ -73,3 +73,43 @@ test "a message to a node that doesn't exist fails the run" {
 
 expect "{BadAddress { round: 2, from: 1, to: 9 }}"
   == "in round 2, node 1 addressed node 9, which the graph doesn't have"
+
+test "a paused run shows its pending mail, and isn't finished while there is some" {
+  var run = Run.new(unconnected(2), Algorithm { step: write_to_node_1 }, _ => [])
+  run.advance(0)
+  expect run.awake_nodes() == [0, 1] and run.rounds().is_empty()
+
+  run.advance()
+  expect run.awake_nodes().is_empty() and not run.is_finished()
+  expect run.inbox(1) == ["0z", "0a", "1z", "1a"] and run.inbox(0).is_empty()
+
+  run.advance()
+  expect run.is_finished() and run.inbox(1).is_empty()
+}
+
+test "pausing anywhere gives the same report" {
+  graph = graphs.from_pairs(4, [(0, 1), (1, 2), (2, 3)])
+  unpaused = Run.new(graph, Algorithm { step: spread_largest }, node => -node)
+  var paused = copy unpaused
+  paused.advance(each(0..6))
+  paused.advance(each(0..3))
+  report = paused.finish()
+  expected = unpaused.finish()
+  expect report.states == expected.states and report.rounds == expected.rounds
+}
+
+test "a finished run plays no more rounds" {
+  var run = Run.new(unconnected(1), Algorithm { step: count_down }, _ => 2)
+  run.advance(1 << 56)
+  run.advance()
+  expect run.is_finished() and run.rounds().size == 2 and run.states() == [0]
+}
+
+test "a round that fails changes nothing, however often it's tried" {
+  var run = Run.new(unconnected(3), Algorithm { step: misaddress(_, _, 3) }, _ => 0)
+  for _ in 0..2 {
+    expect run.advance(10) fails BadAddress { round: 2, from: 1, to: 3 }
+    expect run.states() == [2, 2, 2] and run.inbox(0) == [1, 1, 1] and run.rounds().size == 2
+    expect run.awake_nodes() == [0, 1, 2]
+  }
+}
