@@ -4,19 +4,43 @@
 // A message, and the node that it's for.
 pub data Letter<Message> { to: Int, message: Message }
 
-// The messages that a round has sent so far.
-internal type Outbox<Message: Owned + Copy> { letters: List<Letter<Message>> }
+// Folds a later message into the earlier ones for the same node.
+internal type Combiner<Message> = fn(Message, Message) -> Message
+
+// The messages that a round has sent so far. They're combined as they're posted, so that with a
+// combiner a round holds only one message for each node.
+internal type Outbox<Message: Owned + Copy> =
+  | separate(List<Letter<Message>>)
+  | combined(Map<Int, Message>, Combiner<Message>)
 
 // Every node's inbox. The messages lie end to end, in order of their recipients, so that a round's
 // cost depends on how much was sent, and not on the size of the graph.
 internal type Mail<Message: Owned + Copy> { recipients: List<Int>, messages: List<Message> }
 
-internal fn Outbox.new() -> Outbox<Message> { Outbox { letters: [] } }
+internal fn Outbox.new(take combiner: Combiner<Message>?) -> Outbox<Message> {
+  if combiner is some(combine) { :combined(Map(), combine) } else { :separate([]) }
+}
 
-internal fn Outbox.post(edit self, take letter: Letter<Message>) { @letters.push(letter) }
+internal fn Outbox.post(edit self, take letter: Letter<Message>) {
+  match edit self {
+    :separate(letters) => letters.push(letter)
+    :combined(held, combine) => if edit held.get(letter.to) is some(earlier) {
+      earlier = combine(earlier, letter.message)
+    } else {
+      held[letter.to] = letter.message
+    }
+  }
+}
+
+fn Outbox.into_letters(take self) -> List<Letter<Message>> {
+  match take self {
+    :separate(letters) => letters
+    :combined(held, _) => held.map((to, message) => Letter { to, message })
+  }
+}
 
 internal fn Outbox.into_mail(take self) -> Mail<Message> {
-  var letters = take @letters
+  var letters = @into_letters()
 
   // The sort is stable, so each inbox stays in the order that its messages were posted.
   letters.sort_by_int(letter => letter.to)

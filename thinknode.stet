@@ -36,12 +36,15 @@ pub data Outcome<State, Message> {
   stays_awake: Bool = false,
 }
 
-// `step` is given a node and its inbox, which is in order of sender, and then as sent.
 pub data Algorithm<State, Message, Weight = ()> {
+  // This is given a node and its inbox, which is in order of sender, and then as sent.
   step: fn(Node<State, Weight>, [Message]) -> Outcome<State, Message>,
+
+  // With this, a node's messages are folded into one, from first to last.
+  combine: (fn(Message, Message) -> Message)? = none,
 }
 
-// How much was done, in one round or in several.
+// How much was done, in one round or in several. Messages that were combined are delivered as one.
 pub data Activity { steps: Int = 0, messages_sent: Int = 0, messages_delivered: Int = 0 }
 
 fn Activity.plus(self, other: Activity) -> Activity {
@@ -161,7 +164,7 @@ fn Run.step_node(self, id: Int) -> Outcome<State, Message> {
 }
 
 fn Run.take_steps(self) -> Changes<State, Message> fails BadAddress {
-  var changes = Changes<State, Message> { outbox: Outbox.new() }
+  var changes = Changes<State, Message> { outbox: Outbox.new(@algorithm.combine) }
   changes.activity.messages_delivered = @mail.message_count()
 
   // Going in ascending order is what puts each inbox in order of sender.

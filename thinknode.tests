@@ -113,3 +113,12 @@ test "a round that fails changes nothing, however often it's tried" {
     expect run.awake_nodes() == [0, 1, 2]
   }
 }
+
+fn bracket(earlier: Text, later: Text) -> Text { "({earlier} {later})" }
+
+test "a combiner folds an inbox in its order, and the counts show what it saved" {
+  algorithm = Algorithm { step: write_to_node_1, combine: bracket }
+  report = Run.new(unconnected(2), algorithm, _ => []).finish()
+  expect report.states[1] == ["0:", "1:(((0z 0a) 1z) 1a)"]
+  expect report.activity() == Activity { steps: 3, messages_sent: 4, messages_delivered: 1 }
+}
