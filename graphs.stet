@@ -5,9 +5,22 @@ pub module
 // An edge that leaves some node. A graph without weights uses () as its Weight.
 pub data Edge<Weight = ()> { to: Int, weight: Weight }
 
+// A change to one node's outgoing edges. `remove` takes away every edge to that neighbor, if any.
+pub type EdgeChange<Weight = ()> = add(Edge<Weight>) | remove(Int)
+
+// The node at the far end of the edges that are changed.
+internal fn EdgeChange.neighbor(self) -> Int {
+  match self {
+    :add(edge) => edge.to
+    :remove(to) => to
+  }
+}
+
 // Nodes are numbered from 0. Each keeps its outgoing edges in the order that they were added, and
 // may have edges to itself, or several to one neighbor.
 pub type Graph<Weight: Owned + Copy = ()> { outgoing: List<List<Edge<Weight>>> }
+
+Graph is Equal
 
 // A number was given for a node that the graph doesn't have.
 pub data UnknownNode { node: Int }
@@ -62,4 +75,23 @@ pub fn Graph.both_ways(self) -> Graph<Weight> {
   }
 
   Graph { outgoing }
+}
+
+// Has the effect of making the changes one after another. It goes over the node's edges only once,
+// so that a hub can drop many of them in one step.
+internal fn Graph.change_edges(edit self, node: Int, changes: [EdgeChange<Weight>]) {
+  require @has_node(node), changes.all(change => @has_node(change.neighbor()))
+
+  var last_removals = Map<Int, Int>()
+  for at, change in changes {
+    if change is :remove(to) { last_removals[to] = at }
+  }
+
+  edit edges = @outgoing[node]
+  if not last_removals.is_empty() { edges.retain(edge => not last_removals.has(edge.to)) }
+  for at, change in changes {
+    :add(edge) = change else continue
+    is_removed_later = last_removals.get(edge.to) is some(removal) and removal > at
+    if not is_removed_later { edges.push(edge) }
+  }
 }

@@ -34,3 +34,34 @@ test "both_ways adds each edge's opposite, with its weight" {
   expect both.edges_from(1) == [Edge { to: 2, weight: 20 }, Edge { to: 0, weight: 10 }]
   expect both.edges_from(2) == [Edge { to: 1, weight: 20 }]
 }
+
+type Neighbor = Int where 0 <= it < 3
+type Request = link(Neighbor, Int) | unlink(Neighbor)
+
+test "a batch of changes is the same as making them one at a time" (
+  first: List<(Neighbor, Int)>,
+  requests: List<Request>,
+) {
+  var graph = Graph<Int>.new(3), expected = List<Edge<Int>>(), changes = List<EdgeChange<Int>>()
+  for (to, weight) in first {
+    graph.add_edge(1, to, weight)
+    expected.push(Edge { to, weight })
+  }
+
+  for request in requests {
+    match request {
+      :link(to, weight) => {
+        changes.push(:add(Edge { to, weight }))
+        expected.push(Edge { to, weight })
+      }
+      :unlink(to) => {
+        changes.push(:remove(to))
+        expected.retain(edge => edge.to != to)
+      }
+    }
+  }
+
+  graph.change_edges(1, changes)
+  expect graph.edges_from(1) == expected
+  expect graph.edges_from(0).is_empty() and graph.edges_from(2).is_empty()
+}

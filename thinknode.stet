@@ -5,7 +5,7 @@
 
 pub module
 
-import ./graphs { Edge, Graph }
+import ./graphs { Edge, EdgeChange, Graph }
 import ./mail { Mail, Outbox }
 
 // A message, and the node that it's for: Letter { to, message }.
@@ -28,30 +28,44 @@ pub fn Node.to_neighbors<State, Weight, Message: Owned + Copy>(
   @edges.map(edge => Letter { to: edge.to, message })
 }
 
-// What a step returns. A message can go to any node, and not only to a neighbor. Unless it says to
-// stay awake, the node then sleeps until it gets mail.
-pub data Outcome<State, Message> {
+// What a step returns.
+pub data Outcome<State, Message, Weight = ()> {
   state: State,
+
+  // These can go to any node, and not only to a neighbor.
   messages: List<Letter<Message>> = [],
+
+  // These are made to the node's own edges, in order, when the round ends.
+  edge_changes: List<EdgeChange<Weight>> = [],
+
+  // Unless this is set, the node sleeps until it gets mail.
   stays_awake: Bool = false,
 }
 
 pub data Algorithm<State, Message, Weight = ()> {
   // This is given a node and its inbox, which is in order of sender, and then as sent.
-  step: fn(Node<State, Weight>, [Message]) -> Outcome<State, Message>,
+  step: fn(Node<State, Weight>, [Message]) -> Outcome<State, Message, Weight>,
 
   // With this, a node's messages are folded into one, from first to last.
   combine: (fn(Message, Message) -> Message)? = none,
 }
 
 // How much was done, in one round or in several. Messages that were combined are delivered as one.
-pub data Activity { steps: Int = 0, messages_sent: Int = 0, messages_delivered: Int = 0 }
+pub data Activity {
+  steps: Int = 0,
+  messages_sent: Int = 0,
+  messages_delivered: Int = 0,
+  edges_added: Int = 0,
+  edges_removed: Int = 0,
+}
 
 fn Activity.plus(self, other: Activity) -> Activity {
   Activity {
     steps: @steps + other.steps,
     messages_sent: @messages_sent + other.messages_sent,
     messages_delivered: @messages_delivered + other.messages_delivered,
+    edges_added: @edges_added + other.edges_added,
+    edges_removed: @edges_removed + other.edges_removed,
   }
 }
 
@@ -69,7 +83,7 @@ pub fn Report.activity(self) -> Activity {
   sum
 }
 
-// A step named a node, `to`, that the graph doesn't have.
+// A message or an edge change named a node, `to`, that the graph doesn't have.
 pub data BadAddress { round: Int, from: Int, to: Int }
 
 BadAddress is Shown {
@@ -136,8 +150,9 @@ fn Run.play_round(edit self) fails BadAddress { @apply(@take_steps()) }
 
 // What a round's steps did. It's kept apart from the run until all of them have been taken, so that
 // no step sees another's work, and a round that fails leaves no trace.
-type Changes<State: Owned + Copy, Message: Owned + Copy> {
+type Changes<State: Owned + Copy, Message: Owned + Copy, Weight: Owned + Copy> {
   states: List<(Int, State)> = [],
+  edges: List<(Int, List<EdgeChange<Weight>>)> = [],
   awake: List<Int> = [],
   outbox: Outbox<Message>,
   activity: Activity = Activity {},
@@ -151,7 +166,7 @@ fn Run.due_nodes(self) -> List<Int> {
   nodes
 }
 
-fn Run.step_node(self, id: Int) -> Outcome<State, Message> {
+fn Run.step_node(self, id: Int) -> Outcome<State, Message, Weight> {
   node = Node {
     id,
     state: @states[id],
@@ -163,8 +178,8 @@ fn Run.step_node(self, id: Int) -> Outcome<State, Message> {
   @algorithm.step(node, @mail.inbox(id))
 }
 
-fn Run.take_steps(self) -> Changes<State, Message> fails BadAddress {
-  var changes = Changes<State, Message> { outbox: Outbox.new(@algorithm.combine) }
+fn Run.take_steps(self) -> Changes<State, Message, Weight> fails BadAddress {
+  var changes = Changes<State, Message, Weight> { outbox: Outbox.new(@algorithm.combine) }
   changes.activity.messages_delivered = @mail.message_count()
 
   // Going in ascending order is what puts each inbox in order of sender.
@@ -185,22 +200,36 @@ fn Outcome.unknown_address<State, Message, Weight: Owned + Copy>(
   self,
   graph: Graph<Weight>,
 ) -> Int? {
-  @messages.first_where(letter => not graph.has_node(letter.to))?.to
+  if @messages.first_where(letter => not graph.has_node(letter.to)) is some(letter) {
+    return letter.to
+  }
+
+  @edge_changes.first_where(change => not graph.has_node(change.neighbor()))?.neighbor()
 }
 
-fn Changes.add(edit self, id: Int, take outcome: Outcome<State, Message>) {
-  Outcome { state, messages, stays_awake } = take outcome
+fn Changes.add(edit self, id: Int, take outcome: Outcome<State, Message, Weight>) {
+  Outcome { state, messages, edge_changes, stays_awake } = take outcome
   @activity.steps += 1
   @activity.messages_sent += messages.size
   @states.push((id, state))
+  if not edge_changes.is_empty() { @edges.push((id, edge_changes)) }
   if stays_awake { @awake.push(id) }
   for letter in take messages { @outbox.post(letter) }
 }
 
-fn Run.apply(edit self, take changes: Changes<State, Message>) {
-  Changes { states, awake, outbox, activity } = take changes
+fn Run.apply(edit self, take changes: Changes<State, Message, Weight>) {
+  Changes { states, edges, awake, outbox, activity } = take changes
+  var counts = activity
+  for (id, edge_changes) in edges {
+    added = edge_changes.count(change => change is :add(_))
+    edges_before = @graph.edges_from(id).size
+    @graph.change_edges(id, edge_changes)
+    counts.edges_added += added
+    counts.edges_removed += edges_before + added - @graph.edges_from(id).size
+  }
+
   for (id, state) in take states { @states[id] = state }
   @awake = awake
   @mail = outbox.into_mail()
-  @rounds.push(activity)
+  @rounds.push(counts)
 }

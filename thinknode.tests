@@ -122,3 +122,45 @@ test "a combiner folds an inbox in its order, and the counts show what it saved"
   expect report.states[1] == ["0:", "1:(((0z 0a) 1z) 1a)"]
   expect report.activity() == Activity { steps: 3, messages_sent: 4, messages_delivered: 1 }
 }
+
+// Turns every edge around. A node drops its edges, and asks their far ends to point back at it.
+fn reverse_edges(node: Node<Int>, inbox: [Int]) -> Outcome<Int, Int> {
+  if node.round > 0 {
+    return Outcome { state: 0, edge_changes: inbox.map(to => :add(Edge { to, weight: () })) }
+  }
+
+  Outcome {
+    state: 0,
+    messages: node.to_neighbors(node.id),
+    edge_changes: node.edges.map(edge => :remove(edge.to)),
+  }
+}
+
+test "edges change when the round ends, and mail sent along a removed edge still arrives" {
+  graph = graphs.from_pairs(3, [(0, 1), (0, 1), (0, 2), (1, 2)])
+  var run = Run.new(graph, Algorithm { step: reverse_edges }, _ => 0)
+  run.advance()
+  expect run.graph() == unconnected(3)
+
+  report = run.finish()
+  expect report.graph == graphs.from_pairs(3, [(1, 0), (1, 0), (2, 0), (2, 1)])
+  expect report.rounds.map(round => (round.edges_added, round.edges_removed)) == [(0, 4), (4, 0)]
+}
+
+fn change_edges(node: Node<Int>, _inbox: [Int], changes: [EdgeChange]) -> Outcome<Int, Int> {
+  Outcome { state: 1, edge_changes: if node.id == 1 { copy changes } else { [:remove(1)] } }
+}
+
+test "an edge change wakes nobody" {
+  step = change_edges(_, _, [EdgeChange<()>.add(Edge { to: 0, weight: () })])
+  report = Run.new(unconnected(2), Algorithm { step }, _ => 0).finish()
+  expect report.rounds == [Activity { steps: 2, edges_added: 1 }]
+}
+
+test "an edge change that names no node fails its round, and the other changes aren't made" {
+  graph = graphs.from_pairs(2, [(0, 1)])
+  bad = each(EdgeChange<()>.add(Edge { to: 2, weight: () }), EdgeChange<()>.remove(2))
+  var run = Run.new(graph, Algorithm { step: change_edges(_, _, [bad]) }, _ => 0)
+  expect run.advance() fails BadAddress { round: 0, from: 1, to: 2 }
+  expect run.graph() == graph and run.states() == [0, 0]
+}
