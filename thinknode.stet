@@ -7,21 +7,25 @@ pub module
 
 import ./graphs { Edge, EdgeChange, Graph }
 import ./mail { Mail, Outbox }
+import ./totals { Summable }
 
 // A message, and the node that it's for: Letter { to, message }.
 pub type Letter<Message> = mail.Letter<Message>
 
 // What a step knows besides its inbox. Rounds are numbered from 0.
-pub data Node<State, Weight = ()> {
+pub data Node<State, Weight = (), Total = ()> {
   id: Int,
   state: read State,
   edges: [Edge<Weight>],
   round: Int,
   node_count: Int,
+
+  // The sum of the previous round's contributions, or none if there weren't any.
+  total: read Total?,
 }
 
 // Addresses a copy of the message along each of the node's edges.
-pub fn Node.to_neighbors<State, Weight, Message: Owned + Copy>(
+pub fn Node.to_neighbors<State, Weight, Total, Message: Owned + Copy>(
   self,
   message: Message,
 ) -> List<Letter<Message>> {
@@ -29,7 +33,7 @@ pub fn Node.to_neighbors<State, Weight, Message: Owned + Copy>(
 }
 
 // What a step returns.
-pub data Outcome<State, Message, Weight = ()> {
+pub data Outcome<State, Message, Weight = (), Total = ()> {
   state: State,
 
   // These can go to any node, and not only to a neighbor.
@@ -38,13 +42,16 @@ pub data Outcome<State, Message, Weight = ()> {
   // These are made to the node's own edges, in order, when the round ends.
   edge_changes: List<EdgeChange<Weight>> = [],
 
+  // This is added to the round's total, which every step of the next round sees.
+  contribution: Total? = none,
+
   // Unless this is set, the node sleeps until it gets mail.
   stays_awake: Bool = false,
 }
 
-pub data Algorithm<State, Message, Weight = ()> {
+pub data Algorithm<State, Message, Weight = (), Total = ()> {
   // This is given a node and its inbox, which is in order of sender, and then as sent.
-  step: fn(Node<State, Weight>, [Message]) -> Outcome<State, Message, Weight>,
+  step: fn(Node<State, Weight, Total>, [Message]) -> Outcome<State, Message, Weight, Total>,
 
   // With this, a node's messages are folded into one, from first to last.
   combine: (fn(Message, Message) -> Message)? = none,
@@ -69,17 +76,20 @@ fn Activity.plus(self, other: Activity) -> Activity {
   }
 }
 
+// A round that has been played. Its total is none if no step contributed.
+pub data Round<Total = ()> { activity: Activity = Activity {}, total: Total? = none }
+
 // The result of a finished run. `states` has an item for each node, and `rounds` for each round.
-pub data Report<State, Weight: Owned + Copy = ()> {
+pub data Report<State, Weight: Owned + Copy = (), Total = ()> {
   states: List<State>,
   graph: Graph<Weight>,
-  rounds: List<Activity>,
+  rounds: List<Round<Total>>,
 }
 
 // Adds up the activity of all the rounds.
 pub fn Report.activity(self) -> Activity {
   var sum = Activity {}
-  for round in @rounds { sum = sum.plus(round) }
+  for round in @rounds { sum = sum.plus(round.activity) }
   sum
 }
 
@@ -93,21 +103,21 @@ BadAddress is Shown {
 }
 
 // An algorithm at work on a graph. It's always between two rounds.
-pub type Run<State: Owned + Copy, Message: Owned + Copy, Weight: Owned + Copy = ()> {
-  algorithm: Algorithm<State, Message, Weight>,
+pub type Run<State: Owned + Copy, Message: Owned + Copy, Weight: Owned + Copy = (), Total: Summable = ()> {
+  algorithm: Algorithm<State, Message, Weight, Total>,
   graph: Graph<Weight>,
   states: List<State>,
   awake: List<Int>,
   mail: Mail<Message>,
-  rounds: List<Activity>,
+  rounds: List<Round<Total>>,
 }
 
 // Sets up a run in which every node is awake, and no round has been played.
 pub fn Run.new(
   take graph: Graph<Weight>,
-  take algorithm: Algorithm<State, Message, Weight>,
+  take algorithm: Algorithm<State, Message, Weight, Total>,
   initial_state: fn(Int) -> State,
-) -> Run<State, Message, Weight> {
+) -> Run<State, Message, Weight, Total> {
   states = List.filled_by(graph.node_count(), initial_state)
   awake = List.filled_by(graph.node_count(), node => node)
   Run { algorithm, graph, states, awake, mail: Mail.empty(), rounds: [] }
@@ -121,7 +131,7 @@ pub fn Run.states(self) -> [State] { @states }
 pub fn Run.graph(self) -> read Graph<Weight> { @graph }
 
 // The rounds that have been played.
-pub fn Run.rounds(self) -> [Activity] { @rounds }
+pub fn Run.rounds(self) -> [Round<Total>] { @rounds }
 
 // The nodes that will take a step in the next round even if they have no mail, in ascending order.
 pub fn Run.awake_nodes(self) -> [Int] { @awake }
@@ -140,7 +150,7 @@ pub fn Run.advance(edit self, round_count: Size = 1) fails BadAddress {
 
 // Plays rounds until the run is finished. It never returns if the algorithm never settles, so use
 // `advance` to set a limit.
-pub fn Run.finish(take self) -> Report<State, Weight> fails BadAddress {
+pub fn Run.finish(take self) -> Report<State, Weight, Total> fails BadAddress {
   var run = take self
   while not run.is_finished() { run.play_round() }
   Report { states: take run.states, graph: take run.graph, rounds: take run.rounds }
@@ -150,12 +160,13 @@ fn Run.play_round(edit self) fails BadAddress { @apply(@take_steps()) }
 
 // What a round's steps did. It's kept apart from the run until all of them have been taken, so that
 // no step sees another's work, and a round that fails leaves no trace.
-type Changes<State: Owned + Copy, Message: Owned + Copy, Weight: Owned + Copy> {
+type Changes<State: Owned + Copy, Message: Owned + Copy, Weight: Owned + Copy, Total: Summable> {
   states: List<(Int, State)> = [],
   edges: List<(Int, List<EdgeChange<Weight>>)> = [],
   awake: List<Int> = [],
   outbox: Outbox<Message>,
   activity: Activity = Activity {},
+  total: Total? = none,
 }
 
 // Returns the nodes that are awake or have mail, in ascending order.
@@ -166,20 +177,21 @@ fn Run.due_nodes(self) -> List<Int> {
   nodes
 }
 
-fn Run.step_node(self, id: Int) -> Outcome<State, Message, Weight> {
+fn Run.step_node(self, id: Int) -> Outcome<State, Message, Weight, Total> {
   node = Node {
     id,
     state: @states[id],
     edges: @graph.edges_from(id),
     round: @rounds.size,
     node_count: @graph.node_count(),
+    total: @rounds.last()?.total,
   }
 
   @algorithm.step(node, @mail.inbox(id))
 }
 
-fn Run.take_steps(self) -> Changes<State, Message, Weight> fails BadAddress {
-  var changes = Changes<State, Message, Weight> { outbox: Outbox.new(@algorithm.combine) }
+fn Run.take_steps(self) -> Changes<State, Message, Weight, Total> fails BadAddress {
+  var changes = Changes<State, Message, Weight, Total> { outbox: Outbox.new(@algorithm.combine) }
   changes.activity.messages_delivered = @mail.message_count()
 
   // Going in ascending order is what puts each inbox in order of sender.
@@ -196,7 +208,7 @@ fn Run.take_steps(self) -> Changes<State, Message, Weight> fails BadAddress {
 }
 
 // Returns the first node that the outcome names and the graph doesn't have.
-fn Outcome.unknown_address<State, Message, Weight: Owned + Copy>(
+fn Outcome.unknown_address<State, Message, Weight: Owned + Copy, Total>(
   self,
   graph: Graph<Weight>,
 ) -> Int? {
@@ -207,18 +219,21 @@ fn Outcome.unknown_address<State, Message, Weight: Owned + Copy>(
   @edge_changes.first_where(change => not graph.has_node(change.neighbor()))?.neighbor()
 }
 
-fn Changes.add(edit self, id: Int, take outcome: Outcome<State, Message, Weight>) {
-  Outcome { state, messages, edge_changes, stays_awake } = take outcome
+fn Changes.add(edit self, id: Int, take outcome: Outcome<State, Message, Weight, Total>) {
+  Outcome { state, messages, edge_changes, contribution, stays_awake } = take outcome
   @activity.steps += 1
   @activity.messages_sent += messages.size
   @states.push((id, state))
   if not edge_changes.is_empty() { @edges.push((id, edge_changes)) }
   if stays_awake { @awake.push(id) }
   for letter in take messages { @outbox.post(letter) }
+  if contribution is some(amount) {
+    @total = if @total is some(sum) { sum.plus(amount) } else { amount }
+  }
 }
 
-fn Run.apply(edit self, take changes: Changes<State, Message, Weight>) {
-  Changes { states, edges, awake, outbox, activity } = take changes
+fn Run.apply(edit self, take changes: Changes<State, Message, Weight, Total>) {
+  Changes { states, edges, awake, outbox, activity, total } = take changes
   var counts = activity
   for (id, edge_changes) in edges {
     added = edge_changes.count(change => change is :add(_))
@@ -231,5 +246,5 @@ fn Run.apply(edit self, take changes: Changes<State, Message, Weight>) {
   for (id, state) in take states { @states[id] = state }
   @awake = awake
   @mail = outbox.into_mail()
-  @rounds.push(counts)
+  @rounds.push(Round { activity: counts, total })
 }

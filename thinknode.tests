@@ -12,7 +12,7 @@ test "a value travels one edge in each round, and only nodes with mail wake" {
   graph = graphs.from_pairs(4, [(0, 1), (1, 2)])
   report = Run.new(graph, Algorithm { step: spread_largest }, node => [9, 1, 2, 3][node]).finish()
   expect report.states == [9, 9, 9, 3]
-  expect report.rounds == [
+  expect report.rounds.map(round => round.activity) == [
     Activity { steps: 4, messages_sent: 2 },
     Activity { steps: 2, messages_sent: 1, messages_delivered: 2 },
     Activity { steps: 1, messages_delivered: 1 },
@@ -45,7 +45,7 @@ fn count_down(node: Node<Int>, _inbox: [Int]) -> Outcome<Int, Int> {
 
 test "a node that stays awake keeps the run going without any mail" {
   report = Run.new(unconnected(2), Algorithm { step: count_down }, node => [3, 1][node]).finish()
-  expect report.states == [0, 0] and report.rounds.map(round => round.steps) == [2, 1, 1]
+  expect report.states == [0, 0] and report.rounds.map(round => round.activity.steps) == [2, 1, 1]
 }
 
 fn stay_up_for_own_letter(node: Node<Int>, inbox: [Int]) -> Outcome<Int, Int> {
@@ -144,7 +144,8 @@ test "edges change when the round ends, and mail sent along a removed edge still
 
   report = run.finish()
   expect report.graph == graphs.from_pairs(3, [(1, 0), (1, 0), (2, 0), (2, 1)])
-  expect report.rounds.map(round => (round.edges_added, round.edges_removed)) == [(0, 4), (4, 0)]
+  expect report.rounds.map(round => round.activity.edges_removed) == [4, 0]
+  expect report.rounds.map(round => round.activity.edges_added) == [0, 4]
 }
 
 fn change_edges(node: Node<Int>, _inbox: [Int], changes: [EdgeChange]) -> Outcome<Int, Int> {
@@ -154,7 +155,7 @@ fn change_edges(node: Node<Int>, _inbox: [Int], changes: [EdgeChange]) -> Outcom
 test "an edge change wakes nobody" {
   step = change_edges(_, _, [EdgeChange<()>.add(Edge { to: 0, weight: () })])
   report = Run.new(unconnected(2), Algorithm { step }, _ => 0).finish()
-  expect report.rounds == [Activity { steps: 2, edges_added: 1 }]
+  expect report.rounds.map(round => round.activity) == [Activity { steps: 2, edges_added: 1 }]
 }
 
 test "an edge change that names no node fails its round, and the other changes aren't made" {
@@ -163,4 +164,35 @@ test "an edge change that names no node fails its round, and the other changes a
   var run = Run.new(graph, Algorithm { step: change_edges(_, _, [bad]) }, _ => 0)
   expect run.advance() fails BadAddress { round: 0, from: 1, to: 2 }
   expect run.graph() == graph and run.states() == [0, 0]
+}
+
+// Each node contributes only in round 0, and lists the totals that it sees in three rounds.
+fn watch_total(
+  node: Node<List<Int?>, (), Int>,
+  _inbox: [Int],
+) -> Outcome<List<Int?>, Int, (), Int> {
+  var seen = copy node.state
+  seen.push(node.total)
+  Outcome {
+    state: seen,
+    contribution: if node.round == 0 { 10 + node.id } else { none },
+    stays_awake: node.round < 2,
+  }
+}
+
+test "every node sees a total in the next round, and only then" {
+  report = Run.new(unconnected(3), Algorithm { step: watch_total }, _ => []).finish()
+  expect report.states.all(seen => seen == [none, 33, none])
+  expect report.rounds.map(round => round.total) == [33, none, none]
+}
+
+fn contribute_state(node: Node<F64, (), F64>, _inbox: [Int]) -> Outcome<F64, Int, (), F64> {
+  Outcome { state: node.state, contribution: node.state }
+}
+
+test "contributions are added in order of node, and wake nobody" {
+  // Adding these in the opposite order would lose the 1.
+  amounts = [1e20, -1e20, 1.0]
+  run = Run.new(unconnected(3), Algorithm { step: contribute_state }, node => amounts[node])
+  expect run.finish().rounds.map(round => round.total) == [1.0]
 }
