@@ -1,0 +1,75 @@
+// An algorithm that uses every feature at random. All that a step sees goes into its state and
+// seeds its choices, so one message that's lost, late or out of order changes the result.
+import fnv
+import random
+import thinknode { Algorithm, Letter, Node, Outcome, Run }
+import thinknode/graphs { Edge }
+import thinknode/totals { Summable }
+
+// Changing the order or the grouping of these calls changes their result.
+pub fn mix(a: Int, b: Int) -> Int { (a * a + 31 * b + 7) % 1_000_003 }
+
+pub data Digest { value: Int }
+
+pub Digest is Summable {
+  fn plus(self, other: Digest) -> Digest { Digest { value: mix(@value, other.value) } }
+}
+
+pub type ErraticRun = Run<Int, Int, Int, Digest>
+
+type NodeCount = Int where 0 <= it <= 12
+type LastRound = Int where 0 <= it <= 10
+
+pub data Setup {
+  seed: u16,
+  node_count: NodeCount,
+  last_round: LastRound,
+  combines: Bool,
+  makes_mistakes: Bool,
+}
+
+pub fn step(
+  node: Node<Int, Int, Digest>,
+  inbox: [Int],
+  setup: Setup,
+) -> Outcome<Int, Int, Int, Digest> {
+  seen = "{setup.seed} {node.id} {node.state} {node.round} {node.node_count} {node.edges} {inbox}"
+  var rng = random.new(Int(fnv.hash_32("{seen} {node.total?.value else -1}")))
+  var outcome = Outcome<Int, Int, Int, Digest> { state: rng.below(1_000_000) }
+  if node.round >= setup.last_round { return outcome }
+
+  if rng.below(4) == 0 { outcome.messages = node.to_neighbors(rng.below(1000)) }
+  for _ in 0..rng.below(3) {
+    outcome.messages.push(Letter { to: pick_address(edit rng, setup), message: rng.below(1000) })
+  }
+
+  for _ in 0..rng.below(4) {
+    to = pick_address(edit rng, setup)
+    outcome.edge_changes.push(
+      if rng.below(2) == 0 { :remove(to) } else { :add(Edge { to, weight: rng.below(9) }) }
+    )
+  }
+
+  if rng.below(2) == 0 { outcome.contribution = Digest { value: rng.below(1000) } }
+  outcome.stays_awake = rng.below(4) == 0
+  outcome
+}
+
+fn pick_address(edit rng: random.Rng, setup: Setup) -> Int {
+  if setup.makes_mistakes and rng.below(60) == 0 {
+    return if rng.below(2) == 0 { -1 } else { Int(setup.node_count) }
+  }
+
+  rng.below(setup.node_count)
+}
+
+pub fn algorithm(setup: Setup) -> Algorithm<Int, Int, Int, Digest> {
+  Algorithm { step: step(_, _, setup), combine: if setup.combines { mix } else { none } }
+}
+
+// The run starts on a ring, with each node's number as its state.
+pub fn start(setup: Setup) -> ErraticRun {
+  var graph = graphs.Graph<Int>.new(setup.node_count)
+  for node in 0..setup.node_count { graph.add_edge(node, (node + 1) % setup.node_count, 0) }
+  Run.new(graph, algorithm(setup), node => node)
+}
