@@ -5,6 +5,8 @@
 
 pub module
 
+part rounds
+
 import ./graphs { Edge, EdgeChange, Graph }
 import ./mail { Mail, Outbox }
 import ./totals { Summable }
@@ -102,14 +104,19 @@ BadAddress is Shown {
   }
 }
 
-// An algorithm at work on a graph. It's always between two rounds.
-pub type Run<State: Owned + Copy, Message: Owned + Copy, Weight: Owned + Copy = (), Total: Summable = ()> {
-  algorithm: Algorithm<State, Message, Weight, Total>,
+// All that a paused run holds, apart from its algorithm.
+pub type Checkpoint<State: Owned + Copy, Message: Owned + Copy, Weight: Owned + Copy = (), Total: Summable = ()> {
   graph: Graph<Weight>,
   states: List<State>,
   awake: List<Int>,
   mail: Mail<Message>,
   rounds: List<Round<Total>>,
+}
+
+// An algorithm at work on a graph. It's always between two rounds.
+pub type Run<State: Owned + Copy, Message: Owned + Copy, Weight: Owned + Copy = (), Total: Summable = ()> {
+  algorithm: Algorithm<State, Message, Weight, Total>,
+  pub readonly checkpoint: Checkpoint<State, Message, Weight, Total>,
 }
 
 // Sets up a run in which every node is awake, and no round has been played.
@@ -120,24 +127,34 @@ pub fn Run.new(
 ) -> Run<State, Message, Weight, Total> {
   states = List.filled_by(graph.node_count(), initial_state)
   awake = List.filled_by(graph.node_count(), node => node)
-  Run { algorithm, graph, states, awake, mail: Mail.empty(), rounds: [] }
+  Run.resume(Checkpoint { graph, states, awake, mail: Mail.empty(), rounds: [] }, algorithm)
 }
 
-pub fn Run.is_finished(self) -> Bool { @awake.is_empty() and @mail.message_count() == 0 }
+// Carries on from a checkpoint. Nothing checks that the algorithm is the one that led to it.
+pub fn Run.resume(
+  take checkpoint: Checkpoint<State, Message, Weight, Total>,
+  take algorithm: Algorithm<State, Message, Weight, Total>,
+) -> Run<State, Message, Weight, Total> {
+  Run { algorithm, checkpoint }
+}
+
+pub fn Run.is_finished(self) -> Bool {
+  @checkpoint.awake.is_empty() and @checkpoint.mail.message_count() == 0
+}
 
 // Each node's state, by its number.
-pub fn Run.states(self) -> [State] { @states }
+pub fn Run.states(self) -> [State] { @checkpoint.states }
 
-pub fn Run.graph(self) -> read Graph<Weight> { @graph }
+pub fn Run.graph(self) -> read Graph<Weight> { @checkpoint.graph }
 
 // The rounds that have been played.
-pub fn Run.rounds(self) -> [Round<Total>] { @rounds }
+pub fn Run.rounds(self) -> [Round<Total>] { @checkpoint.rounds }
 
 // The nodes that will take a step in the next round even if they have no mail, in ascending order.
-pub fn Run.awake_nodes(self) -> [Int] { @awake }
+pub fn Run.awake_nodes(self) -> [Int] { @checkpoint.awake }
 
 // The messages that a node will be given in the next round.
-pub fn Run.inbox(self, node: Int) -> [Message] { @mail.inbox(node) }
+pub fn Run.inbox(self, node: Int) -> [Message] { @checkpoint.mail.inbox(node) }
 
 // Plays that many more rounds and pauses, or stops early if the run finishes. A round that fails
 // changes nothing, so the run stays paused just before it.
@@ -153,98 +170,11 @@ pub fn Run.advance(edit self, round_count: Size = 1) fails BadAddress {
 pub fn Run.finish(take self) -> Report<State, Weight, Total> fails BadAddress {
   var run = take self
   while not run.is_finished() { run.play_round() }
-  Report { states: take run.states, graph: take run.graph, rounds: take run.rounds }
+  Checkpoint { states, graph, rounds, .. } = take run.checkpoint
+  Report { states, graph, rounds }
 }
 
-fn Run.play_round(edit self) fails BadAddress { @apply(@take_steps()) }
-
-// What a round's steps did. It's kept apart from the run until all of them have been taken, so that
-// no step sees another's work, and a round that fails leaves no trace.
-type Changes<State: Owned + Copy, Message: Owned + Copy, Weight: Owned + Copy, Total: Summable> {
-  states: List<(Int, State)> = [],
-  edges: List<(Int, List<EdgeChange<Weight>>)> = [],
-  awake: List<Int> = [],
-  outbox: Outbox<Message>,
-  activity: Activity = Activity {},
-  total: Total? = none,
-}
-
-// Returns the nodes that are awake or have mail, in ascending order.
-fn Run.due_nodes(self) -> List<Int> {
-  var nodes = @awake + @mail.nodes_with_mail()
-  nodes.sort()
-  nodes.dedup()
-  nodes
-}
-
-fn Run.step_node(self, id: Int) -> Outcome<State, Message, Weight, Total> {
-  node = Node {
-    id,
-    state: @states[id],
-    edges: @graph.edges_from(id),
-    round: @rounds.size,
-    node_count: @graph.node_count(),
-    total: @rounds.last()?.total,
-  }
-
-  @algorithm.step(node, @mail.inbox(id))
-}
-
-fn Run.take_steps(self) -> Changes<State, Message, Weight, Total> fails BadAddress {
-  var changes = Changes<State, Message, Weight, Total> { outbox: Outbox.new(@algorithm.combine) }
-  changes.activity.messages_delivered = @mail.message_count()
-
-  // Going in ascending order is what puts each inbox in order of sender.
-  for id in @due_nodes() {
-    outcome = @step_node(id)
-    if outcome.unknown_address(@graph) is some(to) {
-      fail BadAddress { round: @rounds.size, from: id, to }
-    }
-
-    changes.add(id, outcome)
-  }
-
-  changes
-}
-
-// Returns the first node that the outcome names and the graph doesn't have.
-fn Outcome.unknown_address<State, Message, Weight: Owned + Copy, Total>(
-  self,
-  graph: Graph<Weight>,
-) -> Int? {
-  if @messages.first_where(letter => not graph.has_node(letter.to)) is some(letter) {
-    return letter.to
-  }
-
-  @edge_changes.first_where(change => not graph.has_node(change.neighbor()))?.neighbor()
-}
-
-fn Changes.add(edit self, id: Int, take outcome: Outcome<State, Message, Weight, Total>) {
-  Outcome { state, messages, edge_changes, contribution, stays_awake } = take outcome
-  @activity.steps += 1
-  @activity.messages_sent += messages.size
-  @states.push((id, state))
-  if not edge_changes.is_empty() { @edges.push((id, edge_changes)) }
-  if stays_awake { @awake.push(id) }
-  for letter in take messages { @outbox.post(letter) }
-  if contribution is some(amount) {
-    @total = if @total is some(sum) { sum.plus(amount) } else { amount }
-  }
-}
-
-fn Run.apply(edit self, take changes: Changes<State, Message, Weight, Total>) {
-  Changes { states, edges, awake, outbox, activity, total } = take changes
-  var counts = activity
-  for (id, edge_changes) in edges {
-    added = edge_changes.count(change => change is :add(_))
-    edges_before = @graph.edges_from(id).size
-    @graph.change_edges(id, edge_changes)
-    counts.edges_added += added
-    counts.edges_removed += edges_before + added - @graph.edges_from(id).size
-  }
-
-  for (id, state) in take states { @states[id] = state }
-  @awake = awake
-  @mail = outbox.into_mail()
-  @rounds.push(Round { activity: counts, total })
+fn Run.play_round(edit self) fails BadAddress {
+  changes = @checkpoint.take_steps(@algorithm)
+  @checkpoint.apply(changes)
 }

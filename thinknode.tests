@@ -196,3 +196,11 @@ test "contributions are added in order of node, and wake nobody" {
   run = Run.new(unconnected(3), Algorithm { step: contribute_state }, node => amounts[node])
   expect run.finish().rounds.map(round => round.total) == [1.0]
 }
+
+test "a run that's resumed from a checkpoint still has its pending mail" {
+  algorithm = Algorithm { step: write_to_node_1 }
+  var run = Run.new(unconnected(2), algorithm, _ => [])
+  run.advance()
+  resumed = Run.resume(run.checkpoint, algorithm)
+  expect resumed.inbox(1) == ["0z", "0a", "1z", "1a"] and resumed.finish() == run.finish()
+}
