@@ -2,6 +2,8 @@
 
 pub module
 
+import bytes { Bytes }
+
 // An edge that leaves some node. A graph without weights uses () as its Weight.
 pub data Edge<Weight = ()> { to: Int, weight: Weight }
 
@@ -19,8 +21,12 @@ internal fn EdgeChange.neighbor(self) -> Int {
 // Nodes are numbered from 0. Each keeps its outgoing edges in the order that they were added, and
 // may have edges to itself, or several to one neighbor.
 pub type Graph<Weight: Owned + Copy = ()> { outgoing: List<List<Edge<Weight>>> }
+  claim every edges in @outgoing {
+    every edge in edges { 0 <= edge.to < @outgoing.size }
+  }
 
 Graph is Equal
+pub Graph<Weight: Bytes<For>> is Bytes
 
 // A number was given for a node that the graph doesn't have.
 pub data UnknownNode { node: Int }

@@ -1,6 +1,8 @@
 // Carries messages from one round to the next. A round posts them to an Outbox, which is then
 // sorted into the Mail that the next round reads.
 
+import bytes { Bytes }
+
 // A message, and the node that it's for.
 pub data Letter<Message> { to: Int, message: Message }
 
@@ -15,7 +17,13 @@ internal type Outbox<Message: Owned + Copy> =
 
 // Every node's inbox. The messages lie end to end, in order of their recipients, so that a round's
 // cost depends on how much was sent, and not on the size of the graph.
-internal type Mail<Message: Owned + Copy> { recipients: List<Int>, messages: List<Message> }
+internal type Mail<Message: Owned + Copy> {
+  internal readonly recipients: List<Int>,
+  messages: List<Message>,
+}
+  claim @recipients.size == @messages.size and @recipients.is_sorted()
+
+pub Mail<Message: Bytes<For>> is Bytes
 
 internal fn Outbox.new(take combiner: Combiner<Message>?) -> Outbox<Message> {
   if combiner is some(combine) { :combined(Map(), combine) } else { :separate([]) }

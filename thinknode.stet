@@ -7,6 +7,7 @@ pub module
 
 part rounds
 
+import bytes { Bytes }
 import ./graphs { Edge, EdgeChange, Graph }
 import ./mail { Mail, Outbox }
 import ./totals { Summable }
@@ -104,7 +105,8 @@ BadAddress is Shown {
   }
 }
 
-// All that a paused run holds, apart from its algorithm.
+// All that a paused run holds, apart from its algorithm. It can be saved as bytes, and one that
+// breaks the claims below is refused when it's read.
 pub type Checkpoint<State: Owned + Copy, Message: Owned + Copy, Weight: Owned + Copy = (), Total: Summable = ()> {
   graph: Graph<Weight>,
   states: List<State>,
@@ -112,6 +114,12 @@ pub type Checkpoint<State: Owned + Copy, Message: Owned + Copy, Weight: Owned + 
   mail: Mail<Message>,
   rounds: List<Round<Total>>,
 }
+  claim @states.size == @graph.node_count()
+  claim every node in @awake { @graph.has_node(node) }
+  claim every i in 1..@awake.size { @awake[i - 1] < @awake[i] }
+  claim every node in @mail.recipients { @graph.has_node(node) }
+
+pub Checkpoint<State: Bytes<For>, Message: Bytes<For>, Weight: Bytes<For>, Total: Bytes<For>> is Bytes
 
 // An algorithm at work on a graph. It's always between two rounds.
 pub type Run<State: Owned + Copy, Message: Owned + Copy, Weight: Owned + Copy = (), Total: Summable = ()> {

@@ -1,5 +1,6 @@
 // An algorithm that uses every feature at random. All that a step sees goes into its state and
 // seeds its choices, so one message that's lost, late or out of order changes the result.
+import bytes { Bytes }
 import fnv
 import random
 import thinknode { Algorithm, Letter, Node, Outcome, Run }
@@ -9,7 +10,7 @@ import thinknode/totals { Summable }
 // Changing the order or the grouping of these calls changes their result.
 pub fn mix(a: Int, b: Int) -> Int { (a * a + 31 * b + 7) % 1_000_003 }
 
-pub data Digest { value: Int }
+pub data Digest is Bytes { value: Int }
 
 pub Digest is Summable {
   fn plus(self, other: Digest) -> Digest { Digest { value: mix(@value, other.value) } }

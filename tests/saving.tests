@@ -1,0 +1,70 @@
+import bytes { Bytes }
+import thinknode { Checkpoint, Round, Run }
+import thinknode/graphs { Edge }
+import thinknode/hops
+import ./erratic { Digest, Setup }
+
+test "a run that's saved and read back after every round gives the same report" (generated: Setup) {
+  setup = Setup { ..generated, makes_mistakes: false }
+  var run = erratic.start(setup)
+  while not run.is_finished() {
+    run.advance()
+    saved = bytes.encode(run.checkpoint)
+    checkpoint = try bytes.try_decode<Checkpoint<Int, Int, Int, Digest>>(saved)
+    run = Run.resume(checkpoint, erratic.algorithm(setup))
+  }
+
+  expect run.finish() == erratic.start(setup).finish()
+}
+
+type HopsCheckpoint = Checkpoint<Int?, Int>
+
+test "a run with no weights or totals can be saved, and isn't read if it's cut short" {
+  var run = hops.start(graphs.from_pairs(3, [(0, 1), (1, 2)]), 0)
+  run.advance()
+  saved = bytes.encode(run.checkpoint)
+  checkpoint = try bytes.try_decode<HopsCheckpoint>(saved)
+  expect Run.resume(checkpoint, hops.algorithm()).finish().states == [0, 1, 2]
+  for size in 0..saved.size {
+    expect bytes.try_decode<HopsCheckpoint>(saved[..size]) is none
+  }
+}
+
+// These are written as a checkpoint is, but can hold anything.
+data ForgedGraph { outgoing: List<List<Edge>> }
+data ForgedMail { recipients: List<Int>, messages: List<Int> }
+
+data Forged is Bytes {
+  graph: ForgedGraph,
+  states: List<Int?>,
+  awake: List<Int>,
+  mail: ForgedMail,
+  rounds: List<Round>,
+}
+
+fn is_read(forged: Forged) -> Bool {
+  bytes.try_decode<HopsCheckpoint>(bytes.encode(forged)) is not none
+}
+
+test "a checkpoint whose parts don't fit together is refused" {
+  sound = Forged {
+    graph: ForgedGraph { outgoing: [[Edge { to: 1, weight: () }], []] },
+    states: [0, none],
+    awake: [0, 1],
+    mail: ForgedMail { recipients: [0, 1], messages: [5, 5] },
+    rounds: [],
+  }
+
+  expect is_read(sound)
+  expect not is_read(Forged {
+    ..sound,
+    graph: ForgedGraph { outgoing: [[Edge { to: 2, weight: () }], []] },
+  })
+
+  expect not is_read(Forged { ..sound, states: [0] })
+  expect not is_read(Forged { ..sound, awake: [2] })
+  expect not is_read(Forged { ..sound, awake: [0, 0] })
+  expect not is_read(Forged { ..sound, mail: ForgedMail { recipients: [2], messages: [5] } })
+  expect not is_read(Forged { ..sound, mail: ForgedMail { recipients: [0], messages: [] } })
+  expect not is_read(Forged { ..sound, mail: ForgedMail { recipients: [1, 0], messages: [5, 5] } })
+}
