@@ -1,6 +1,8 @@
 // Carries messages from one round to the next. A round posts them to an Outbox, which is then
 // sorted into the Mail that the next round reads.
 
+part proofs/mail
+
 import bytes { Bytes }
 
 // A message, and the node that it's for.
@@ -26,10 +28,45 @@ internal type Mail<Message: Owned + Copy> {
 pub Mail<Message: Bytes<For>> is Bytes
 
 internal fn Outbox.new(take combiner: Combiner<Message>?) -> Outbox<Message> {
+  claim identical(result.combiner(), old combiner)
+  claim every node: Int { result.held_for(node).size == 0 }
+
   if combiner is some(combine) { :combined(Map(), combine) } else { :separate([]) }
 }
 
-internal fn Outbox.post(edit self, take letter: Letter<Message>) {
+internal fn Outbox.post_all(edit self, take letters: List<Letter<Message>>) {
+  claim identical(@combiner(), (old self).combiner())
+  claim every node: Int {
+    identical(@held_for(node), (old self).held_with(old letters, node))
+  }
+
+  for at, letter in take letters {
+    invariant identical(@combiner(), (old self).combiner())
+    invariant every node: Int {
+      identical(@held_for(node), (old self).held_with((old letters)[..at], node))
+    }
+
+    @post(letter)
+    prove every node: Int {
+      identical(@held_for(node), (old self).held_with((old letters)[..at + 1], node))
+    } by {
+      prove identical((old letters)[..at + 1], (old letters)[..at] + [(old letters)[at]])
+      addressed_to_joined((old letters)[..at], [(old letters)[at]], node)
+      combining_in_stages(
+        (old self).held_for(node) + addressed_to((old letters)[..at], node),
+        addressed_to([(old letters)[at]], node),
+        @combiner(),
+      )
+    }
+  }
+}
+
+fn Outbox.post(edit self, take letter: Letter<Message>) {
+  claim identical(@combiner(), (old self).combiner())
+  claim every node: Int {
+    identical(@held_for(node), (old self).held_with([old letter], node))
+  }
+
   match edit self {
     :separate(letters) => letters.push(letter)
     :combined(held, combine) => if edit held.get(letter.to) is some(earlier) {
@@ -41,6 +78,10 @@ internal fn Outbox.post(edit self, take letter: Letter<Message>) {
 }
 
 fn Outbox.into_letters(take self) -> List<Letter<Message>> {
+  claim every node: Int {
+    identical(addressed_to(result, node), (old self).held_for(node))
+  }
+
   match take self {
     :separate(letters) => letters
     :combined(held, _) => held.map((to, message) => Letter { to, message })
@@ -48,14 +89,31 @@ fn Outbox.into_letters(take self) -> List<Letter<Message>> {
 }
 
 internal fn Outbox.into_mail(take self) -> Mail<Message> {
+  claim every node: Int { identical(result.inbox(node), (old self).held_for(node)) }
+
   var letters = @into_letters()
+  spec posted = letters
 
   // The sort is stable, so each inbox stays in the order that its messages were posted.
   letters.sort_by_int(letter => letter.to)
+  spec sorted = letters
   recipients = letters.map(letter => letter.to)
   var messages = List<Message>()
-  for letter in take letters { messages.push(letter.message) }
-  Mail { recipients, messages }
+  for at, letter in take letters {
+    invariant identical(messages, sorted[..at].map(each => each.message))
+
+    messages.push(letter.message)
+  }
+
+  mail = Mail { recipients, messages }
+  prove every node: Int { identical(mail.inbox(node), addressed_to(posted, node)) } by {
+    sorting_keeps_inboxes(sorted, posted, node)
+    start = mail.recipients.partition_point(recipient => recipient < node)
+    end = mail.recipients.partition_point(recipient => recipient <= node)
+    inbox_is_stretch(sorted, node, start, end)
+  }
+
+  mail
 }
 
 internal fn Mail.empty() -> Mail<Message> { Mail { recipients: [], messages: [] } }
@@ -63,6 +121,8 @@ internal fn Mail.empty() -> Mail<Message> { Mail { recipients: [], messages: [] 
 internal fn Mail.message_count(self) -> Size { @messages.size }
 
 internal fn Mail.inbox(self, node: Int) -> [Message] {
+  claim (result.size > 0) == @recipients.has(node)
+
   start = @recipients.partition_point(recipient => recipient < node)
   end = @recipients.partition_point(recipient => recipient <= node)
   @messages[start..end]
@@ -70,7 +130,44 @@ internal fn Mail.inbox(self, node: Int) -> [Message] {
 
 // Returns the nodes whose inboxes aren't empty, in ascending order.
 internal fn Mail.nodes_with_mail(self) -> List<Int> {
+  claim every node: Int { result.has(node) == @recipients.has(node) }
+
   var nodes = copy @recipients
   nodes.dedup()
   nodes
+}
+
+// The claims above are written in terms of these definitions.
+
+// The messages that are for one node, in their order.
+internal spec fn addressed_to<Message>(letters: [Letter<Message>], node: Int) -> [Message] {
+  letters.filter(letter => letter.to == node).map(letter => letter.message)
+}
+
+// The messages folded into one from the left, or as they are if there's no combiner.
+internal spec fn combined<Message>(messages: [Message], combiner: Combiner<Message>?) -> [Message] {
+  claim (result.size == 0) == (messages.size == 0)
+  claim if combiner is none { identical(result, messages) } else { result.size <= 1 }
+
+  combine = combiner else return messages
+  if messages.size <= 1 { return messages }
+  earlier = combined(messages[..messages.size - 1], combiner)
+  [combine(earlier[0], messages[messages.size - 1])]
+}
+
+internal spec fn Outbox.combiner(self) -> Combiner<Message>? {
+  if self is :combined(_, combine) { combine } else { none }
+}
+
+// What a node's inbox would be if nothing more were posted.
+internal spec fn Outbox.held_for(self, node: Int) -> [Message] {
+  match self {
+    :separate(letters) => addressed_to(letters, node)
+    :combined(held, _) => if held.get(node) is some(message) { [message] } else { [] }
+  }
+}
+
+// What a node's inbox should be after these letters are posted.
+internal spec fn Outbox.held_with(self, letters: [Letter<Message>], node: Int) -> [Message] {
+  combined(@held_for(node) + addressed_to(letters, node), @combiner())
 }

@@ -77,7 +77,7 @@ fn Changes.add(edit self, id: Int, take outcome: Outcome<State, Message, Weight,
   @states.push((id, state))
   if not edge_changes.is_empty() { @edges.push((id, edge_changes)) }
   if stays_awake { @awake.push(id) }
-  for letter in take messages { @outbox.post(letter) }
+  @outbox.post_all(messages)
   if contribution is some(amount) {
     @total = if @total is some(sum) { sum.plus(amount) } else { amount }
   }

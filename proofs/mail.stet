@@ -1,0 +1,106 @@
+// The lemmas behind the claims in mail.stet.
+
+part of mail
+
+spec fn recipient_at<Message>(letters: [Letter<Message>], at: Int) -> Int {
+  if 0 <= at < letters.size { letters[at].to } else { 0 }
+}
+
+spec fn gather<Message>(letters: [Letter<Message>], positions: [Int]) -> [Letter<Message>] {
+  require every at in positions { 0 <= at < letters.size }
+
+  positions.map(at => letters[at])
+}
+
+proof fn filter_gathered<Message>(letters: [Letter<Message>], positions: [Int], node: Int) {
+  require every at in positions { 0 <= at < letters.size }
+  claim identical(
+    gather(letters, positions).filter(letter => letter.to == node),
+    gather(letters, positions.filter(at => recipient_at(letters, at) == node)),
+  )
+}
+
+// A stable sort by recipient keeps each node's messages in order. The proof sorts the letters'
+// positions instead, since no two of those are alike.
+proof fn sorting_keeps_inboxes<Message>(
+  sorted: [Letter<Message>],
+  posted: [Letter<Message>],
+  node: Int,
+) {
+  require posted.size <= 1 << 48
+  require sorted.sorted((a, b) => a.to < b.to), keeps_ties(sorted, posted, (a, b) => a.to < b.to)
+  claim identical(addressed_to(sorted, node), addressed_to(posted, node))
+
+  positions = range_list(0, posted.size)
+  order = positions.sorted_by(at => recipient_at(posted, at))
+  prove is_permutation(order, positions)
+  prove every at in order { 0 <= at < posted.size }
+  prove every j in 0..order.size {
+    every i in 0..j {
+      recipient_at(posted, order[i]) <= recipient_at(posted, order[j])
+    }
+  }
+
+  prove every j in 0..order.size {
+    every i in 0..j {
+      recipient_at(posted, order[i]) < recipient_at(posted, order[j]) or order[i] < order[j]
+    }
+  }
+
+  keeps_ties_by_indexes(gather(posted, order), posted, order, (a, b) => a.to < b.to)
+  stable_sorts_agree(sorted, gather(posted, order), posted, (a, b) => a.to < b.to)
+  permutation_filter(order, positions, at => recipient_at(posted, at) == node)
+  permutation_sorted(
+    order.filter(at => recipient_at(posted, at) == node),
+    positions.filter(at => recipient_at(posted, at) == node),
+    (a, b) => a < b,
+  )
+  filter_gathered(posted, order, node)
+  filter_gathered(posted, positions, node)
+  prove identical(gather(posted, positions), posted)
+}
+
+// If a node's letters lie side by side, they're that stretch of the list.
+proof fn inbox_is_stretch<Message>(letters: [Letter<Message>], node: Int, start: Int, end: Int) {
+  require 0 <= start <= end <= letters.size
+  require every at, letter in letters { (letter.to == node) == (start <= at < end) }
+  claim identical(addressed_to(letters, node), letters[start..end].map(letter => letter.message))
+
+  filter_none(letters[..start], letter => letter.to == node)
+  filter_all(letters[start..end], letter => letter.to == node)
+  filter_none(letters[end..], letter => letter.to == node)
+  filter_join(letters[..start], letters[start..end], letter => letter.to == node)
+  filter_join(letters[..end], letters[end..], letter => letter.to == node)
+  prove identical(letters[..start] + letters[start..end], letters[..end])
+  prove identical(letters[..end] + letters[end..], letters)
+}
+
+// Combining some messages early doesn't change what they all come to.
+internal proof fn combining_in_stages<Message>(
+  earlier: [Message],
+  later: [Message],
+  combiner: Combiner<Message>?,
+) {
+  claim identical(
+    combined(combined(earlier, combiner) + later, combiner),
+    combined(earlier + later, combiner),
+  )
+
+  if later.size > 0 {
+    rest = later[..later.size - 1]
+    combining_in_stages(earlier, rest, combiner)
+    prove identical((earlier + later)[..earlier.size + rest.size], earlier + rest)
+    prove identical(
+      (combined(earlier, combiner) + later)[..combined(earlier, combiner).size + rest.size],
+      combined(earlier, combiner) + rest,
+    )
+  }
+}
+
+internal proof fn addressed_to_joined<Message>(
+  a: [Letter<Message>],
+  b: [Letter<Message>],
+  node: Int,
+) {
+  claim identical(addressed_to(a + b, node), addressed_to(a, node) + addressed_to(b, node))
+}
