@@ -87,6 +87,7 @@ pub fn Graph.both_ways(self) -> Graph<Weight> {
 // so that a hub can drop many of them in one step.
 internal fn Graph.change_edges(edit self, node: Int, changes: [EdgeChange<Weight>]) {
   require @has_node(node), changes.all(change => @has_node(change.neighbor()))
+  claim @node_count() == (old self).node_count()
 
   var last_removals = Map<Int, Int>()
   for at, change in changes {

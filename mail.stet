@@ -140,12 +140,12 @@ internal fn Mail.nodes_with_mail(self) -> List<Int> {
 // The claims above are written in terms of these definitions.
 
 // The messages that are for one node, in their order.
-internal spec fn addressed_to<Message>(letters: [Letter<Message>], node: Int) -> [Message] {
+spec fn addressed_to<Message>(letters: [Letter<Message>], node: Int) -> [Message] {
   letters.filter(letter => letter.to == node).map(letter => letter.message)
 }
 
 // The messages folded into one from the left, or as they are if there's no combiner.
-internal spec fn combined<Message>(messages: [Message], combiner: Combiner<Message>?) -> [Message] {
+spec fn combined<Message>(messages: [Message], combiner: Combiner<Message>?) -> [Message] {
   claim (result.size == 0) == (messages.size == 0)
   claim if combiner is none { identical(result, messages) } else { result.size <= 1 }
 
@@ -153,6 +153,16 @@ internal spec fn combined<Message>(messages: [Message], combiner: Combiner<Messa
   if messages.size <= 1 { return messages }
   earlier = combined(messages[..messages.size - 1], combiner)
   [combine(earlier[0], messages[messages.size - 1])]
+}
+
+// The inbox that a node should have after a round that sent these letters.
+internal spec fn inbox_from<Message>(
+  sent: [Letter<Message>],
+  node: Int,
+  combiner: Combiner<Message>?,
+) -> [Message] {
+  opaque
+  combined(addressed_to(sent, node), combiner)
 }
 
 internal spec fn Outbox.combiner(self) -> Combiner<Message>? {
@@ -169,5 +179,6 @@ internal spec fn Outbox.held_for(self, node: Int) -> [Message] {
 
 // What a node's inbox should be after these letters are posted.
 internal spec fn Outbox.held_with(self, letters: [Letter<Message>], node: Int) -> [Message] {
+  opaque
   combined(@held_for(node) + addressed_to(letters, node), @combiner())
 }

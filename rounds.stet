@@ -15,9 +15,15 @@ type Changes<State: Owned + Copy, Message: Owned + Copy, Weight: Owned + Copy, T
 
 // Returns the nodes that are awake or have mail, in ascending order.
 fn Checkpoint.due_nodes(self) -> List<Int> {
+  claim result == @steppers()
+
   var nodes = @awake + @mail.nodes_with_mail()
   nodes.sort()
   nodes.dedup()
+  prove every node: Int { nodes.has(node) == @is_due(node) }
+  prove every node in nodes { @steppers().has(node) }
+  prove every node in @steppers() { nodes.has(node) }
+  proof same_members_sorted(nodes, @steppers(), (a, b) => a < b)
   nodes
 }
 
@@ -42,17 +48,53 @@ fn Checkpoint.take_steps(
   self,
   algorithm: Algorithm<State, Message, Weight, Total>,
 ) -> Changes<State, Message, Weight, Total> fails BadAddress {
+  claim if succeeds {
+    result.fit(@graph.node_count()) and result.are_from(self, algorithm, @steppers())
+  }
+
+  claim if succeeds {
+    every node: Int {
+      identical(
+        result.outbox.held_for(node),
+        inbox_from(@sent_by(algorithm, @steppers()), node, algorithm.combine),
+      )
+    }
+  }
+
   var changes = Changes<State, Message, Weight, Total> { outbox: Outbox.new(algorithm.combine) }
   changes.activity.messages_delivered = @mail.message_count()
 
   // Going in ascending order is what puts each inbox in order of sender.
-  for id in @due_nodes() {
+  due = @due_nodes()
+  for at, id in due {
+    invariant changes.fit(@graph.node_count())
+    invariant changes.are_from(self, algorithm, due[..at])
+    invariant identical(changes.outbox.combiner(), algorithm.combine)
+    invariant every node: Int {
+      identical(
+        changes.outbox.held_for(node),
+        inbox_from(@sent_by(algorithm, due[..at]), node, algorithm.combine),
+      )
+    }
+
     outcome = @step_node(algorithm, id)
     if outcome.unknown_address(@graph) is some(to) {
       fail BadAddress { round: @rounds.size, from: id, to }
     }
 
+    prove identical(@outcome_of(algorithm, id), some(outcome))
+    prove every node in changes.awake { node < id }
+    prove identical(@letters_from(algorithm, due[at]), outcome.messages)
+    spec sent = @sent_by(algorithm, due[..at])
+    spec outbox = changes.outbox
+    spec letters = outcome.messages
     changes.add(id, outcome)
+    proof @one_more_sender(algorithm, due, at)
+    prove every node: Int {
+      identical(changes.outbox.held_for(node), inbox_from(sent + letters, node, algorithm.combine))
+    } by {
+      outbox.posting_more(sent, letters, node)
+    }
   }
 
   changes
@@ -63,6 +105,10 @@ fn Outcome.unknown_address<State, Message, Weight: Owned + Copy, Total>(
   self,
   graph: Graph<Weight>,
 ) -> Int? {
+  claim if result is none {
+    every letter in @messages { graph.has_node(letter.to) }
+  }
+
   if @messages.first_where(letter => not graph.has_node(letter.to)) is some(letter) {
     return letter.to
   }
@@ -71,6 +117,13 @@ fn Outcome.unknown_address<State, Message, Weight: Owned + Copy, Total>(
 }
 
 fn Changes.add(edit self, id: Int, take outcome: Outcome<State, Message, Weight, Total>) {
+  claim identical(@states, old @states + [(id, (old outcome).state)])
+  claim @awake == if (old outcome).stays_awake { old @awake + [id] } else { old @awake }
+  claim identical(@outbox.combiner(), (old self).outbox.combiner())
+  claim every node: Int {
+    identical(@outbox.held_for(node), (old self).outbox.held_with((old outcome).messages, node))
+  }
+
   Outcome { state, messages, edge_changes, contribution, stays_awake } = take outcome
   @activity.steps += 1
   @activity.messages_sent += messages.size
@@ -84,9 +137,24 @@ fn Changes.add(edit self, id: Int, take outcome: Outcome<State, Message, Weight,
 }
 
 fn Checkpoint.apply(edit self, take changes: Changes<State, Message, Weight, Total>) {
+  proved require changes.fit(@graph.node_count())
+  claim @awake == (old changes).awake and @rounds.size == old @rounds.size + 1
+  claim @states.size == old @states.size
+  claim every node: Int {
+    identical(@mail.inbox(node), (old changes).outbox.held_for(node))
+  }
+
+  claim every entry in (old changes).states { identical(@states[entry.0], entry.1) }
+  claim every node in 0..@states.size {
+    (any entry in (old changes).states { entry.0 == node })
+      or identical(@states[node], (old self).states[node])
+  }
+
   Changes { states, edges, awake, outbox, activity, total } = take changes
   var counts = activity
   for (id, edge_changes) in edges {
+    invariant @graph.node_count() == (old self).graph.node_count()
+
     added = edge_changes.count(change => change is :add(_))
     edges_before = @graph.edges_from(id).size
     @graph.change_edges(id, edge_changes)
@@ -94,8 +162,20 @@ fn Checkpoint.apply(edit self, take changes: Changes<State, Message, Weight, Tot
     counts.edges_removed += edges_before + added - @graph.edges_from(id).size
   }
 
-  for (id, state) in take states { @states[id] = state }
+  spec new_states = states
+  for at, (id, state) in take states {
+    invariant @states.size == old @states.size
+    invariant every i in 0..at { identical(@states[new_states[i].0], new_states[i].1) }
+    invariant every node in 0..@states.size {
+      (any i in 0..at { new_states[i].0 == node })
+        or identical(@states[node], (old self).states[node])
+    }
+
+    @states[id] = state
+  }
+
   @awake = awake
   @mail = outbox.into_mail()
+  prove every node in @mail.recipients { @mail.inbox(node).size > 0 and @graph.has_node(node) }
   @rounds.push(Round { activity: counts, total })
 }

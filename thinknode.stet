@@ -5,11 +5,11 @@
 
 pub module
 
-part rounds
+part rounds, rules, proofs/thinknode
 
 import bytes { Bytes }
 import ./graphs { Edge, EdgeChange, Graph }
-import ./mail { Mail, Outbox }
+import ./mail { Mail, Outbox, inbox_from }
 import ./totals { Summable }
 
 // A message, and the node that it's for: Letter { to, message }.
@@ -147,6 +147,17 @@ pub fn Run.resume(
 }
 
 pub fn Run.is_finished(self) -> Bool {
+  claim result
+    == every node in 0..@states().size { not @awake_nodes().has(node) and @inbox(node).is_empty() }
+
+  prove if @checkpoint.mail.recipients.first() is some(node) {
+    0 <= node < @states().size and not @inbox(node).is_empty()
+  }
+
+  prove if @checkpoint.awake.first() is some(node) {
+    0 <= node < @states().size and @awake_nodes().has(node)
+  }
+
   @checkpoint.awake.is_empty() and @checkpoint.mail.message_count() == 0
 }
 
@@ -183,6 +194,36 @@ pub fn Run.finish(take self) -> Report<State, Weight, Total> fails BadAddress {
 }
 
 fn Run.play_round(edit self) fails BadAddress {
+  spec before = old @checkpoint
+  spec algorithm = old @algorithm
+
+  claim if fails { identical(self, old self) }
+  claim identical(@algorithm, algorithm) and @states().size == before.states.size
+  claim if succeeds { @rounds().size == before.rounds.size + 1 }
+
+  // Each inbox has just what this round sent to it, by sender and then as sent.
+  claim if succeeds {
+    every node: Int {
+      identical(
+        @inbox(node),
+        inbox_from(before.sent_by(algorithm, before.steppers()), node, algorithm.combine),
+      )
+    }
+  }
+
+  // A node that's awake or has mail takes one step, which sees the run as it was before the round.
+  claim if succeeds {
+    every node in 0..before.states.size {
+      if before.is_due(node) {
+        before.outcome_of(algorithm, node) is some(outcome)
+          and identical(@states()[node], outcome.state)
+          and @awake_nodes().has(node) == outcome.stays_awake
+      } else {
+        identical(@states()[node], before.states[node]) and not @awake_nodes().has(node)
+      }
+    }
+  }
+
   changes = @checkpoint.take_steps(@algorithm)
   @checkpoint.apply(changes)
 }

@@ -76,7 +76,7 @@ proof fn inbox_is_stretch<Message>(letters: [Letter<Message>], node: Int, start:
 }
 
 // Combining some messages early doesn't change what they all come to.
-internal proof fn combining_in_stages<Message>(
+proof fn combining_in_stages<Message>(
   earlier: [Message],
   later: [Message],
   combiner: Combiner<Message>?,
@@ -97,10 +97,20 @@ internal proof fn combining_in_stages<Message>(
   }
 }
 
-internal proof fn addressed_to_joined<Message>(
-  a: [Letter<Message>],
-  b: [Letter<Message>],
+proof fn addressed_to_joined<Message>(a: [Letter<Message>], b: [Letter<Message>], node: Int) {
+  claim identical(addressed_to(a + b, node), addressed_to(a, node) + addressed_to(b, node))
+}
+
+// An outbox that holds what `sent` comes to should next hold what `sent + letters` does.
+internal proof fn Outbox.posting_more(
+  self,
+  sent: [Letter<Message>],
+  letters: [Letter<Message>],
   node: Int,
 ) {
-  claim identical(addressed_to(a + b, node), addressed_to(a, node) + addressed_to(b, node))
+  require identical(@held_for(node), inbox_from(sent, node, @combiner()))
+  claim identical(@held_with(letters, node), inbox_from(sent + letters, node, @combiner()))
+
+  addressed_to_joined(sent, letters, node)
+  combining_in_stages(addressed_to(sent, node), addressed_to(letters, node), @combiner())
 }

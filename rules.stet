@@ -1,0 +1,76 @@
+// What a round should do, as definitions for the claims to use. None of this runs.
+
+part of thinknode
+
+spec fn Checkpoint.is_due(self, node: Int) -> Bool {
+  @awake.has(node) or @mail.inbox(node).size > 0
+}
+
+// The nodes that should take a step in the next round, in ascending order.
+spec fn Checkpoint.steppers(self) -> [Int] {
+  claim every node: Int {
+    result.has(node) == (@graph.has_node(node) and @is_due(node))
+  }
+
+  claim every j in 0..result.size {
+    every i in 0..j { result[i] < result[j] }
+  }
+
+  range_list(0, @graph.node_count()).filter(node => @is_due(node))
+}
+
+// What a node's step returns. It's optional because a proof takes a call that never returns as
+// none.
+fn Checkpoint.outcome_of(
+  self,
+  algorithm: Algorithm<State, Message, Weight, Total>,
+  node: Int,
+) -> Outcome<State, Message, Weight, Total>? {
+  if @graph.has_node(node) { @step_node(algorithm, node) } else { none }
+}
+
+spec fn Checkpoint.letters_from(
+  self,
+  algorithm: Algorithm<State, Message, Weight, Total>,
+  node: Int,
+) -> List<Letter<Message>> {
+  if @outcome_of(algorithm, node) is some(outcome) { outcome.messages } else { [] }
+}
+
+// All that these nodes' steps send, by sender and then as sent.
+spec fn Checkpoint.sent_by(
+  self,
+  algorithm: Algorithm<State, Message, Weight, Total>,
+  senders: [Int],
+) -> [Letter<Message>] {
+  opaque
+  senders.flat_map(sender => @letters_from(algorithm, sender))
+}
+
+// Whether the changes are exactly those of these nodes' steps.
+spec fn Changes.are_from(
+  self,
+  checkpoint: Checkpoint<State, Message, Weight, Total>,
+  algorithm: Algorithm<State, Message, Weight, Total>,
+  nodes: [Int],
+) -> Bool {
+  @states.size == nodes.size
+    and (every at, node in nodes {
+      checkpoint.outcome_of(algorithm, node) is some(outcome)
+        and @states[at].0 == node
+        and identical(@states[at].1, outcome.state)
+        and @awake.has(node) == outcome.stays_awake
+    })
+    and every node in @awake { nodes.has(node) }
+}
+
+// Whether the changes name only nodes that the graph has.
+spec fn Changes.fit(self, node_count: Int) -> Bool {
+  (every entry in @states { 0 <= entry.0 < node_count })
+    and (every j in 0..@states.size {
+      every i in 0..j { @states[i].0 < @states[j].0 }
+    })
+    and (every node in @awake { 0 <= node < node_count })
+    and (every i in 1..@awake.size { @awake[i - 1] < @awake[i] })
+    and every node: Int { @outbox.held_for(node).size == 0 or 0 <= node < node_count }
+}
