@@ -48,6 +48,7 @@ fn Checkpoint.take_steps(
   self,
   algorithm: Algorithm<State, Message, Weight, Total>,
 ) -> Changes<State, Message, Weight, Total> fails BadAddress {
+  claim if fails problem { @is_to_blame(algorithm, problem) }
   claim if succeeds {
     result.fit(@graph.node_count()) and result.are_from(self, algorithm, @steppers())
   }
@@ -105,6 +106,7 @@ fn Outcome.unknown_address<State, Message, Weight: Owned + Copy, Total>(
   self,
   graph: Graph<Weight>,
 ) -> Int? {
+  claim if result is some(to) { @names(to) and not graph.has_node(to) }
   claim if result is none {
     every letter in @messages { graph.has_node(letter.to) }
   }

@@ -47,6 +47,24 @@ spec fn Checkpoint.sent_by(
   senders.flat_map(sender => @letters_from(algorithm, sender))
 }
 
+spec fn Outcome.names(self, node: Int) -> Bool {
+  (any letter in @messages { letter.to == node })
+    or any change in @edge_changes { change.neighbor() == node }
+}
+
+// Whether a step of the next round really does name a node that the graph doesn't have.
+spec fn Checkpoint.is_to_blame(
+  self,
+  algorithm: Algorithm<State, Message, Weight, Total>,
+  problem: BadAddress,
+) -> Bool {
+  problem.round == @rounds.size
+    and @is_due(problem.from)
+    and not @graph.has_node(problem.to)
+    and @outcome_of(algorithm, problem.from) is some(outcome)
+    and outcome.names(problem.to)
+}
+
 // Whether the changes are exactly those of these nodes' steps.
 spec fn Changes.are_from(
   self,
@@ -73,4 +91,29 @@ spec fn Changes.fit(self, node_count: Int) -> Bool {
     and (every node in @awake { 0 <= node < node_count })
     and (every i in 1..@awake.size { @awake[i - 1] < @awake[i] })
     and every node: Int { @outbox.held_for(node).size == 0 or 0 <= node < node_count }
+}
+
+// The run one round later, or as it is if it's finished. It's none if that round fails.
+fn Run.next(self) -> Run<State, Message, Weight, Total>? {
+  var run = copy self
+  if not run.is_finished() {
+    run.play_round() catch _ { return none }
+  }
+
+  run
+}
+
+// The run that many rounds later, with no pauses.
+internal spec fn Run.after(self, round_count: Int) -> Run<State, Message, Weight, Total>? {
+  decreases round_count
+
+  if round_count <= 0 { return self }
+  (try @after(round_count - 1)).next()
+}
+
+internal spec fn Run.ends_with(self, report: Report<State, Weight, Total>) -> Bool {
+  @is_finished()
+    and identical(report.states, @checkpoint.states)
+    and identical(report.graph, @checkpoint.graph)
+    and identical(report.rounds, @checkpoint.rounds)
 }

@@ -133,6 +133,10 @@ pub fn Run.new(
   take algorithm: Algorithm<State, Message, Weight, Total>,
   initial_state: fn(Int) -> State,
 ) -> Run<State, Message, Weight, Total> {
+  claim result.rounds().is_empty() and result.checkpoint.mail.message_count() == 0
+  claim identical(result.graph(), old graph)
+  claim result.awake_nodes() == range_list(0, (old graph).node_count())
+
   states = List.filled_by(graph.node_count(), initial_state)
   awake = List.filled_by(graph.node_count(), node => node)
   Run.resume(Checkpoint { graph, states, awake, mail: Mail.empty(), rounds: [] }, algorithm)
@@ -178,7 +182,12 @@ pub fn Run.inbox(self, node: Int) -> [Message] { @checkpoint.mail.inbox(node) }
 // Plays that many more rounds and pauses, or stops early if the run finishes. A round that fails
 // changes nothing, so the run stays paused just before it.
 pub fn Run.advance(edit self, round_count: Size = 1) fails BadAddress {
-  for _ in 0..round_count {
+  claim if succeeds { identical((old self).after(round_count), some(self)) }
+
+  for played in 0..round_count {
+    invariant identical((old self).after(played), some(self))
+
+    proof { (old self).stays_finished(played, round_count) }
     if @is_finished() { return }
     @play_round()
   }
@@ -187,8 +196,21 @@ pub fn Run.advance(edit self, round_count: Size = 1) fails BadAddress {
 // Plays rounds until the run is finished. It never returns if the algorithm never settles, so use
 // `advance` to set a limit.
 pub fn Run.finish(take self) -> Report<State, Weight, Total> fails BadAddress {
+  spec rounds_before = (old self).rounds().size
+  claim if succeeds {
+    result.rounds.size >= rounds_before
+      and (old self).after(result.rounds.size - rounds_before) is some(end)
+      and end.ends_with(result)
+  }
+
   var run = take self
-  while not run.is_finished() { run.play_round() }
+  while not run.is_finished() {
+    invariant run.rounds().size >= rounds_before
+    invariant identical((old self).after(run.rounds().size - rounds_before), some(run))
+
+    run.play_round()
+  }
+
   Checkpoint { states, graph, rounds, .. } = take run.checkpoint
   Report { states, graph, rounds }
 }
@@ -198,6 +220,7 @@ fn Run.play_round(edit self) fails BadAddress {
   spec algorithm = old @algorithm
 
   claim if fails { identical(self, old self) }
+  claim if fails problem { before.is_to_blame(algorithm, problem) }
   claim identical(@algorithm, algorithm) and @states().size == before.states.size
   claim if succeeds { @rounds().size == before.rounds.size + 1 }
 

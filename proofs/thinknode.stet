@@ -14,3 +14,21 @@ proof fn Checkpoint.one_more_sender(
     @sent_by(algorithm, senders[..at]) + @letters_from(algorithm, senders[at]),
   )
 }
+
+internal proof fn Run.rounds_add_up(self, first: Int, second: Int) {
+  require first >= 0, second >= 0
+  decreases second
+  claim if @after(first) is some(paused) { identical(paused.after(second), @after(first + second)) }
+
+  if second > 0 { @rounds_add_up(first, second - 1) }
+}
+
+internal proof fn Run.stays_finished(self, first: Int, later: Int) {
+  require 0 <= first
+  decreases later - first
+  claim if first <= later and @after(first) is some(end) and end.is_finished() {
+    identical(@after(later), some(end))
+  }
+
+  if later > first { @stays_finished(first, later - 1) }
+}
