@@ -26,7 +26,17 @@ fn Checkpoint.outcome_of(
   algorithm: Algorithm<State, Message, Weight, Total>,
   node: Int,
 ) -> Outcome<State, Message, Weight, Total>? {
-  if @graph.has_node(node) { @step_node(algorithm, node) } else { none }
+  if not 0 <= node < @states.size { return none }
+  view = Node {
+    id: node,
+    state: @states[node],
+    edges: @graph.edges_from(node),
+    round: @rounds.size,
+    node_count: @states.size,
+    total: if @rounds.is_empty() { none } else { @rounds[@rounds.size - 1].total },
+  }
+
+  algorithm.step(view, @mail.inbox(node))
 }
 
 spec fn Checkpoint.letters_from(
