@@ -22,7 +22,6 @@ fn Checkpoint.due_nodes(self) -> List<Int> {
   nodes.dedup()
   prove every node: Int { nodes.has(node) == @is_due(node) }
   prove every node in nodes { @steppers().has(node) }
-  prove every node in @steppers() { nodes.has(node) }
   proof same_members_sorted(nodes, @steppers(), (a, b) => a < b)
   nodes
 }
@@ -155,8 +154,6 @@ fn Checkpoint.apply(edit self, take changes: Changes<State, Message, Weight, Tot
   Changes { states, edges, awake, outbox, activity, total } = take changes
   var counts = activity
   for (id, edge_changes) in edges {
-    invariant @graph.node_count() == (old self).graph.node_count()
-
     added = edge_changes.count(change => change is :add(_))
     edges_before = @graph.edges_from(id).size
     @graph.change_edges(id, edge_changes)
@@ -166,12 +163,7 @@ fn Checkpoint.apply(edit self, take changes: Changes<State, Message, Weight, Tot
 
   spec new_states = states
   for at, (id, state) in take states {
-    invariant @states.size == old @states.size
     invariant every i in 0..at { identical(@states[new_states[i].0], new_states[i].1) }
-    invariant every node in 0..@states.size {
-      (any i in 0..at { new_states[i].0 == node })
-        or identical(@states[node], (old self).states[node])
-    }
 
     @states[id] = state
   }

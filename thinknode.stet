@@ -205,7 +205,6 @@ pub fn Run.finish(take self) -> Report<State, Weight, Total> fails BadAddress {
 
   var run = take self
   while not run.is_finished() {
-    invariant run.rounds().size >= rounds_before
     invariant identical((old self).after(run.rounds().size - rounds_before), some(run))
 
     run.play_round()

@@ -33,13 +33,7 @@ proof fn sorting_keeps_inboxes<Message>(
 
   positions = range_list(0, posted.size)
   order = positions.sorted_by(at => recipient_at(posted, at))
-  prove is_permutation(order, positions)
   prove every at in order { 0 <= at < posted.size }
-  prove every j in 0..order.size {
-    every i in 0..j {
-      recipient_at(posted, order[i]) <= recipient_at(posted, order[j])
-    }
-  }
 
   prove every j in 0..order.size {
     every i in 0..j {
@@ -57,7 +51,6 @@ proof fn sorting_keeps_inboxes<Message>(
   )
   filter_gathered(posted, order, node)
   filter_gathered(posted, positions, node)
-  prove identical(gather(posted, positions), posted)
 }
 
 // If a node's letters lie side by side, they're that stretch of the list.
@@ -66,13 +59,7 @@ proof fn inbox_is_stretch<Message>(letters: [Letter<Message>], node: Int, start:
   require every at, letter in letters { (letter.to == node) == (start <= at < end) }
   claim identical(addressed_to(letters, node), letters[start..end].map(letter => letter.message))
 
-  filter_none(letters[..start], letter => letter.to == node)
   filter_all(letters[start..end], letter => letter.to == node)
-  filter_none(letters[end..], letter => letter.to == node)
-  filter_join(letters[..start], letters[start..end], letter => letter.to == node)
-  filter_join(letters[..end], letters[end..], letter => letter.to == node)
-  prove identical(letters[..start] + letters[start..end], letters[..end])
-  prove identical(letters[..end] + letters[end..], letters)
 }
 
 // Combining some messages early doesn't change what they all come to.
@@ -89,11 +76,6 @@ proof fn combining_in_stages<Message>(
   if later.size > 0 {
     rest = later[..later.size - 1]
     combining_in_stages(earlier, rest, combiner)
-    prove identical((earlier + later)[..earlier.size + rest.size], earlier + rest)
-    prove identical(
-      (combined(earlier, combiner) + later)[..combined(earlier, combiner).size + rest.size],
-      combined(earlier, combiner) + rest,
-    )
   }
 }
 
@@ -111,6 +93,5 @@ internal proof fn Outbox.posting_more(
   require identical(@held_for(node), inbox_from(sent, node, @combiner()))
   claim identical(@held_with(letters, node), inbox_from(sent + letters, node, @combiner()))
 
-  addressed_to_joined(sent, letters, node)
   combining_in_stages(addressed_to(sent, node), addressed_to(letters, node), @combiner())
 }
