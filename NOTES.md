@@ -3,6 +3,7 @@
 ## Open questions about the spec
 - **Which fixed order does an inbox have?** The spec doesn't say. Here it's by the sender's number, and then in the order that the sender listed its messages.
 - **Whose edges may a step change?** Here, only those that leave its own node. It can't add or remove nodes, which the spec doesn't mention.
+- **How long does a total last?** Here, one round: it's summed in one, and seen in the next. The report keeps each round's.
 
 ## Rules that must always hold
 1. A message arrives exactly once, at the node it was sent to, in the round after it was sent. If it's combined, it counts exactly once in the combined message.
@@ -11,3 +12,12 @@
 4. A run is finished exactly when every node sleeps and no message is pending.
 5. Pausing and resuming never changes the result.
 6. No step sees anything that was done in its own round, and a round happens completely or not at all.
+
+## Other rules
+- Only mail wakes a sleeping node. An edge change or a total doesn't, and neither keeps a run going.
+- A message is still delivered if its sender removes the edge to that node in the same step.
+- Removing an edge that isn't there does nothing, provided that the node it names exists.
+- If a round has several bad addresses, the failure names the first, by sender, with a step's messages before its edge changes.
+- Messages that were combined count as sent one by one, and as one delivered, in the round that reads them.
+- A graph with no nodes is finished before any round, and advancing a finished run does nothing.
+- A component's label is its smallest node, whichever way the edges point. Hops follow the edges' direction, and an unreachable node has no count.

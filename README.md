@@ -1,3 +1,97 @@
 # Think Like a Node
 
-A Stet package that runs graph algorithms as rounds of messages between nodes. SPEC.md describes it.
+A Stet package for graph algorithms that are written from the view of one node. You write a step function, which takes a node and its inbox, and returns a new state, messages and edge changes. The package runs it in synchronized rounds, wakes only the nodes that have something to do, and returns the final states and activity counts.
+
+## Start here
+Add this folder to your program with `stet add PATH/TO/THIS/FOLDER me/thinknode`.
+
+```stet
+import me/thinknode { Algorithm, Node, Outcome, Run }
+import me/thinknode/components
+import me/thinknode/graphs
+import me/thinknode/hops
+
+// Each node learns the highest score of any node that leads to it.
+fn spread_highest(node: Node<Int>, inbox: [Int]) -> Outcome<Int, Int> {
+  highest = max(node.state, inbox.max() else node.state)
+  is_news = node.round == 0 or highest > node.state
+  Outcome { state: highest, messages: if is_news { node.to_neighbors(highest) } else { [] } }
+}
+
+fn higher(a: Int, b: Int) -> Int { max(a, b) }
+
+fn main() {
+  graph = graphs.from_pairs(4, [(0, 1), (1, 2)])
+  scores = [9, 1, 2, 3]
+  algorithm = Algorithm { step: spread_highest, combine: higher }
+  var run = Run.new(graph, algorithm, node => scores[node])
+
+  run.advance(2)  // Plays two rounds, and pauses.
+  Console.print("{run.states()}")  // [9, 9, 2, 3]
+
+  report = run.finish()
+  Console.print("{report.states} in {report.activity().steps} steps")  // [9, 9, 9, 3] in 7 steps
+
+  // Two algorithms come with the package.
+  Console.print("{components.label(graph)}")  // [0, 0, 0, 3]
+  Console.print("{hops.count(graph, 0).map(count => count else -1)}")  // [0, 1, 2, -1]
+}
+```
+
+demo/main.stet is a longer program, with named nodes, weights and a total. components.stet and hops.stet are short enough to copy from.
+
+## Graphs
+Nodes are numbered from 0, and edges go one way. Make a graph with `graphs.from_pairs`, or for weights, with `Graph<Weight>.new(node_count)`, `add_node()` and `add_edge(from, to, weight)`. `both_ways()` adds the opposite of each edge. Loops and repeated edges are allowed.
+
+## Steps
+A step is a named function from a `Node<State, Weight, Total>` and an inbox to an `Outcome<State, Message, Weight, Total>`. Leave out `Weight` and `Total` if you use neither, or write `()` for one. To give a step a setting, store it with the function, as in `step: my_step(_, _, damping)`. A step can't fail or use ports, so it reports trouble in its state or its total.
+
+A Node has `id`, `state`, `edges`, `round` (from 0), `node_count` and `total`. An Outcome has:
+
+| Field | What it does |
+|-|-|
+| `state` | Replaces the node's state. It's the only field that's required. |
+| `messages` | Sends each `Letter { to, message }` to any node. `node.to_neighbors(message)` makes one for each edge. |
+| `edge_changes` | Changes the node's own edges, in order. `:add(Edge { to, weight })` adds one, and `:remove(to)` removes all that go to that node. |
+| `contribution` | Adds to this round's total, which the next round sees as `node.total`. That's none if no step contributed. |
+| `stays_awake` | Asks for a step in the next round. Otherwise the node sleeps until it gets mail. |
+
+Every node takes a step in round 0. Nothing that a step does is seen until the next round.
+
+- **Inboxes** are in order of the sender's number, and then as sent. If you need the sender, put it in the message.
+- **With `combine`,** a node's messages are folded into one, from first to last.
+- **A total** can be an Int or an F64, which is summed in order of node. For several totals, or a largest value, make a record `totals.Summable` by giving it a `plus`.
+
+## Runs
+| Call | What it does |
+|-|-|
+| `Run.new(graph, algorithm, initial_state)` | Sets up a run, paused before round 0. |
+| `advance(round_count = 1)` | Plays that many rounds and pauses, or stops early if the run finishes. |
+| `is_finished()` | Says whether every node sleeps and no message is pending. |
+| `finish()` | Plays to the end, and returns a Report of the `states`, `graph` and `rounds`. If your algorithm may never settle, call `advance(limit)` and check `is_finished()` first. |
+| `states()`, `graph()`, `rounds()`, `awake_nodes()`, `inbox(node)` | Look inside a paused run. |
+| `Run.resume(checkpoint, algorithm)` | Carries on from a `run.checkpoint`. Pass the algorithm that it came from. |
+
+Each of the `rounds` has its `total` and its `activity`: the steps taken, messages sent and delivered, and edges added and removed. `report.activity()` adds them up.
+
+If a step names a node that doesn't exist, the call fails with a `BadAddress`, and that whole round is left unplayed.
+
+To pause for longer than the program runs, save `bytes.encode(run.checkpoint)`, and read it back with `bytes.try_decode<Checkpoint<State, Message, Weight, Total>>(saved)`. Your own types then need to be `Bytes`.
+
+## Speed
+A run uses one core. A round's cost depends on its steps and messages, and not on the nodes that sleep, though removing edges takes a pass over that node's edges. With a million nodes, labeling a random graph of three million edges took about 8 s, and counting hops along a path, in a million rounds, took 0.2 s.
+
+Component labeling takes a round for each hop that a label travels, and a node may change its label in each. So on a long path that's numbered in order, its work grows with the square of the length.
+
+## What's proved
+- After a round, each inbox has exactly the messages that the round sent to that node, once each, by sender and then as sent. With a combiner, it has their fold.
+- A node that's awake or has mail gets the state and the sleep that its step asks for, given its inbox and the run as it was before the round. Any other node keeps its state and stays asleep.
+- `is_finished()` is true exactly when every node sleeps and no message is pending, and `finish()` reports only on a finished run.
+- If a run ends with a report both with pauses and without them, the two reports are the same.
+- A round fails only if a step names a node that doesn't exist, and then it changes nothing.
+
+The proofs are checked for the package's own algorithms, and for a step and a combiner that look up their answers in arbitrary tables of Ints (proved.stet). They aren't repeated for your types, and don't say that a run ends or never panics.
+
+**Only tested:** edge changes, totals, activity counts, saving a checkpoint, and the answers of the two examples. A plain model of the spec checks the first three round by round, and Stet's graph library checks the examples.
+
+**Checked at run time:** a checkpoint whose parts don't fit together is refused when it's read, though one with a changed state or message isn't noticed. An Int total that overflows panics, as does `edges_from` for a node that doesn't exist.
