@@ -1,8 +1,9 @@
 // Runs large graphs of awkward shapes, checks the answers, and prints how long each took. Work that
 // grew with the square of a graph's size would take hours here.
+import bytes
 import graph as reference
 import random
-import thinknode { Algorithm, Letter, Node, Outcome, Run }
+import thinknode { Algorithm, Checkpoint, Letter, Node, Outcome, Run }
 import thinknode/components
 import thinknode/graphs
 import thinknode/hops
@@ -66,8 +67,22 @@ fn empty_hub() {
   })
 }
 
+// After round 0 on a ring, every node has mail.
+fn save_busy_run() {
+  ring = List.filled_by(node_count, node => (node, (node + 1) % node_count))
+  var run = components.start(graphs.from_pairs(node_count, ring))
+  run.advance()
+  timed("saving a checkpoint and reading it back", () => {
+    saved = bytes.encode(run.checkpoint)
+    checkpoint = bytes.try_decode<Checkpoint<Int, Int>>(saved) else return false
+    resumed = Run.resume(checkpoint, components.algorithm())
+    resumed.graph() == run.graph() and resumed.inbox(node_count - 1) == [0]
+  })
+}
+
 fn main() {
   label_random_graph()
   walk_long_path()
   empty_hub()
+  save_busy_run()
 }
