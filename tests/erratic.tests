@@ -3,7 +3,7 @@
 import bytes { Bytes }
 import fnv
 import random
-import thinknode { Algorithm, Letter, Node, Outcome, Run }
+import thinknode { Algorithm, BadAddress, Letter, Node, Outcome, Report, Run }
 import thinknode/graphs { Edge }
 import thinknode/totals { Summable }
 
@@ -73,4 +73,22 @@ pub fn start(setup: Setup) -> ErraticRun {
   var graph = graphs.Graph<Int>.new(setup.node_count)
   for node in 0..setup.node_count { graph.add_edge(node, (node + 1) % setup.node_count, 0) }
   Run.new(graph, algorithm(setup), node => node)
+}
+
+// Generated setups lean toward small numbers. These give long, busy runs, and those with mistakes
+// fail in various rounds.
+pub fn each_long_setup() -> Setup {
+  Setup {
+    seed: u16(each(0..10)),
+    node_count: 12,
+    last_round: 10,
+    combines: each(false, true),
+    makes_mistakes: each(false, true),
+  }
+}
+
+pub type Ending = reported(Report<Int, Int, Digest>) | failed(BadAddress)
+
+pub fn ending_of(run: ErraticRun) -> Ending {
+  :reported(run.finish() catch problem { return :failed(problem) })
 }

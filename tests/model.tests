@@ -99,46 +99,70 @@ fn expect_same(run: ErraticRun, model: Model) {
   }
 }
 
-fn follow_model(setup: Setup) {
+// Advances both by that many rounds. Returns false if a round failed, in which case both have to
+// name the same address, and keep the rounds before it.
+fn advance_both(edit run: ErraticRun, edit model: Model, round_count: Size) -> Bool {
+  for _ in 0..round_count {
+    if model.is_finished() { break }
+    model = model.after_round() catch expected {
+      expect run.advance(round_count) fails problem and problem == expected
+      expect_same(run, model)
+      return false
+    }
+  }
+
+  run.advance(round_count)
+  expect_same(run, model)
+  true
+}
+
+fn follow_model(setup: Setup, stretch: Size) {
   var run = erratic.start(setup), model = Model.new(setup)
   expect_same(run, model)
   while not model.is_finished() {
-    model = model.after_round() catch expected {
-      expect run.advance() fails problem and problem == expected
-      expect_same(run, model)
-      return
-    }
-
-    run.advance()
-    expect_same(run, model)
+    if not advance_both(edit run, edit model, stretch) { return }
   }
 }
 
-test "every round agrees with the model" (setup: Setup) { follow_model(setup) }
+test "every round agrees with the model" (setup: Setup) { follow_model(setup, 1) }
 
-// Generated setups lean toward small numbers, so this makes sure of long, busy runs.
-test "long runs agree with the model" {
-  follow_model(Setup {
-    seed: u16(each(0..10)),
-    node_count: 12,
-    last_round: 10,
-    combines: each(false, true),
-    makes_mistakes: each(false, true),
-  })
+test "long runs agree with the model, however many rounds are played at a time" {
+  follow_model(erratic.each_long_setup(), each(1, 3, 100))
+}
+
+// Otherwise the tests of long runs would say nothing about failures.
+test "the long runs with mistakes do fail" {
+  setup = erratic.each_long_setup()
+  expect (erratic.ending_of(erratic.start(setup)) is :failed(_)) == setup.makes_mistakes
 }
 
 type Stretch = Int where 0 <= it <= 4
 
-test "pauses don't change the report, and each message sent is delivered" (
+// This carries on after a failure, as a caller could.
+fn expect_pauses_are_harmless(setup: Setup, stretches: [Stretch]) {
+  expected = erratic.ending_of(erratic.start(setup))
+  var run = erratic.start(setup)
+  for stretch in stretches {
+    run.advance(stretch) catch problem {
+      expect expected == :failed(problem) and run.rounds().size == problem.round
+    }
+  }
+
+  expect erratic.ending_of(run) == expected
+}
+
+test "pauses change neither the report nor the failure" (setup: Setup, stretches: List<Stretch>) {
+  expect_pauses_are_harmless(setup, stretches)
+}
+
+test "pauses change neither in long runs" {
+  expect_pauses_are_harmless(erratic.each_long_setup(), [2, 0, 1, 4])
+}
+
+test "a run without mistakes ends with a report, and delivers each message sent" (
   generated: Setup,
-  stretches: List<Stretch>,
 ) {
   setup = Setup { ..generated, makes_mistakes: false }
-  var run = erratic.start(setup)
-  for stretch in stretches { run.advance(stretch) }
-  report = run.finish()
-  expect report == erratic.start(setup).finish()
-
-  activity = report.activity()
+  activity = erratic.start(setup).finish().activity()
   expect setup.combines or activity.messages_delivered == activity.messages_sent
 }

@@ -2,20 +2,37 @@ import bytes { Bytes }
 import thinknode { Checkpoint, Round, Run }
 import thinknode/graphs { Edge }
 import thinknode/hops
-import ./erratic { Digest, Setup }
+import ./erratic { Digest, ErraticRun, Setup }
 
-test "a run that's saved and read back after every round gives the same report" (generated: Setup) {
-  setup = Setup { ..generated, makes_mistakes: false }
-  var run = erratic.start(setup)
-  while not run.is_finished() {
-    run.advance()
-    saved = bytes.encode(run.checkpoint)
-    checkpoint = try bytes.try_decode<Checkpoint<Int, Int, Int, Digest>>(saved)
-    run = Run.resume(checkpoint, erratic.algorithm(setup))
+fn saved_and_read_back(run: ErraticRun, setup: Setup) -> ErraticRun {
+  saved = bytes.encode(run.checkpoint)
+  checkpoint = bytes.try_decode<Checkpoint<Int, Int, Int, Digest>>(saved)
+    else panic("the checkpoint was refused")
+
+  Run.resume(checkpoint, erratic.algorithm(setup))
+}
+
+// Saves the run before its first round and after each one, even one that fails.
+fn expect_saving_is_harmless(setup: Setup) {
+  expected = erratic.ending_of(erratic.start(setup))
+  var run = saved_and_read_back(erratic.start(setup), setup), has_failed = false
+  while not run.is_finished() and not has_failed {
+    run.advance() catch problem {
+      expect expected == :failed(problem)
+      has_failed = true
+    }
+
+    run = saved_and_read_back(run, setup)
   }
 
-  expect run.finish() == erratic.start(setup).finish()
+  expect erratic.ending_of(run) == expected
 }
+
+test "a run that's saved after every round gives the same report or failure" (setup: Setup) {
+  expect_saving_is_harmless(setup)
+}
+
+test "saving changes nothing in long runs" { expect_saving_is_harmless(erratic.each_long_setup()) }
 
 type HopsCheckpoint = Checkpoint<Int?, Int>
 
