@@ -136,6 +136,9 @@ pub fn Run.new(
   claim result.rounds().is_empty() and result.checkpoint.mail.message_count() == 0
   claim identical(result.graph(), old graph)
   claim result.awake_nodes() == range_list(0, (old graph).node_count())
+  claim identical(result.algorithm, old algorithm)
+  claim result.states().size == (old graph).node_count()
+  claim every node, state in result.states() { identical(state, initial_state(node)) }
 
   states = List.filled_by(graph.node_count(), initial_state)
   awake = List.filled_by(graph.node_count(), node => node)
@@ -147,6 +150,8 @@ pub fn Run.resume(
   take checkpoint: Checkpoint<State, Message, Weight, Total>,
   take algorithm: Algorithm<State, Message, Weight, Total>,
 ) -> Run<State, Message, Weight, Total> {
+  claim identical(result.checkpoint, old checkpoint) and identical(result.algorithm, old algorithm)
+
   Run { algorithm, checkpoint }
 }
 
