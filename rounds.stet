@@ -49,6 +49,10 @@ fn Checkpoint.take_steps(
 ) -> Changes<State, Message, Weight, Total> fails BadAddress {
   claim if fails problem { @is_to_blame(algorithm, problem) }
   claim if succeeds {
+    every node in @steppers() { @is_well_addressed(algorithm, node) }
+  }
+
+  claim if succeeds {
     result.fit(@graph.node_count()) and result.are_from(self, algorithm, @steppers())
   }
 
@@ -67,6 +71,7 @@ fn Checkpoint.take_steps(
   // Going in ascending order is what puts each inbox in order of sender.
   due = @due_nodes()
   for at, id in due {
+    invariant every node in due[..at] { @is_well_addressed(algorithm, node) }
     invariant changes.fit(@graph.node_count())
     invariant changes.are_from(self, algorithm, due[..at])
     invariant identical(changes.outbox.combiner(), algorithm.combine)
@@ -78,11 +83,12 @@ fn Checkpoint.take_steps(
     }
 
     outcome = @step_node(algorithm, id)
+    prove identical(@outcome_of(algorithm, id), some(outcome))
     if outcome.unknown_address(@graph) is some(to) {
+      prove every node in 0..id { not @is_due(node) or due[..at].has(node) }
       fail BadAddress { round: @rounds.size, from: id, to }
     }
 
-    prove identical(@outcome_of(algorithm, id), some(outcome))
     prove every node in changes.awake { node < id }
     prove identical(@letters_from(algorithm, due[at]), outcome.messages)
     spec sent = @sent_by(algorithm, due[..at])
@@ -105,10 +111,12 @@ fn Outcome.unknown_address<State, Message, Weight: Owned + Copy, Total>(
   self,
   graph: Graph<Weight>,
 ) -> Int? {
-  claim if result is some(to) { @names(to) and not graph.has_node(to) }
+  claim result == @first_stray(graph.node_count())
   claim if result is none {
     every letter in @messages { graph.has_node(letter.to) }
   }
+
+  claim (result is none) == every to in @addresses() { 0 <= to < graph.node_count() }
 
   if @messages.first_where(letter => not graph.has_node(letter.to)) is some(letter) {
     return letter.to

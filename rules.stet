@@ -57,12 +57,30 @@ spec fn Checkpoint.sent_by(
   senders.flat_map(sender => @letters_from(algorithm, sender))
 }
 
-spec fn Outcome.names(self, node: Int) -> Bool {
-  (any letter in @messages { letter.to == node })
-    or any change in @edge_changes { change.neighbor() == node }
+// Every node that a step names, with its messages before its edge changes.
+spec fn Outcome.addresses(self) -> [Int] {
+  @messages.map(letter => letter.to) + @edge_changes.map(change => match change {
+    :add(edge) => edge.to
+    :remove(to) => to
+  })
 }
 
-// Whether a step of the next round really does name a node that the graph doesn't have.
+spec fn Outcome.first_stray(self, node_count: Int) -> Int? {
+  opaque
+  @addresses().first_where(to => not 0 <= to < node_count)
+}
+
+// Whether a node's step names only nodes that the graph has.
+spec fn Checkpoint.is_well_addressed(
+  self,
+  algorithm: Algorithm<State, Message, Weight, Total>,
+  node: Int,
+) -> Bool {
+  @outcome_of(algorithm, node) is some(outcome)
+    and every to in outcome.addresses() { 0 <= to < @states.size }
+}
+
+// Whether this is the next round's first bad address, by sender and then as named.
 spec fn Checkpoint.is_to_blame(
   self,
   algorithm: Algorithm<State, Message, Weight, Total>,
@@ -70,9 +88,11 @@ spec fn Checkpoint.is_to_blame(
 ) -> Bool {
   problem.round == @rounds.size
     and @is_due(problem.from)
-    and not @graph.has_node(problem.to)
+    and not 0 <= problem.to < @states.size
     and @outcome_of(algorithm, problem.from) is some(outcome)
-    and outcome.names(problem.to)
+    and outcome.addresses().has(problem.to)
+    and outcome.first_stray(@states.size) == problem.to
+    and every node in 0..problem.from { not @is_due(node) or @is_well_addressed(algorithm, node) }
 }
 
 // Whether the changes are exactly those of these nodes' steps.

@@ -223,8 +223,13 @@ fn Run.play_round(edit self) fails BadAddress {
   spec before = old @checkpoint
   spec algorithm = old @algorithm
 
+  // It fails exactly when a step names a node that doesn't exist, and then it changes nothing.
   claim if fails { identical(self, old self) }
   claim if fails problem { before.is_to_blame(algorithm, problem) }
+  claim if succeeds {
+    every node in before.steppers() { before.is_well_addressed(algorithm, node) }
+  }
+
   claim identical(@algorithm, algorithm) and @states().size == before.states.size
   claim if succeeds { @rounds().size == before.rounds.size + 1 }
 

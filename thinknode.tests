@@ -71,6 +71,24 @@ test "a message to a node that doesn't exist fails the run" {
   expect run.finish() fails problem and problem == BadAddress { round: 2, from: 1, to }
 }
 
+// Node 0 makes no mistake. The others each make several, in their messages if `in_mail` is set.
+fn misaddress_often(node: Node<Int>, _inbox: [Int], in_mail: Bool) -> Outcome<Int, Int> {
+  if node.id == 0 { return Outcome { state: 0 } }
+  addresses: List<Int> = if in_mail { [0, 8 - node.id, -1] } else { [0] }
+  Outcome {
+    state: 0,
+    messages: addresses.map(to => Letter { to, message: 0 }),
+    edge_changes: [:remove(0), :remove(6 - node.id), :add(Edge { to: -2, weight: () })],
+  }
+}
+
+test "of several bad addresses, the first sender's is named, and its messages come first" {
+  in_mail = each(false, true)
+  run = Run.new(unconnected(3), Algorithm { step: misaddress_often(_, _, in_mail) }, _ => 0)
+  expect run.finish() fails problem
+    and problem == BadAddress { round: 0, from: 1, to: if in_mail { 7 } else { 5 } }
+}
+
 expect "{BadAddress { round: 2, from: 1, to: 9 }}"
   == "in round 2, node 1 addressed node 9, which the graph doesn't have"
 
