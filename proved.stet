@@ -3,11 +3,16 @@
 // A proof covers only the step functions, combiners and totals that the package itself uses. So
 // this adds some that look up their answers in tables. A proof has to hold for every table, and a
 // table can give any answer to anything that a step is shown.
+
+part proofs/proved
+
 import ./graphs { Edge, Graph }
-import ./thinknode { Algorithm, Node, Outcome, Run }
+import ./thinknode { Algorithm, BadAddress, Checkpoint, Node, Outcome, Report, Run }
 import ./totals { Summable }
 
 pub type AnyRun = Run<Int, Int, Int, AnyTotal>
+pub type AnyAlgorithm = Algorithm<Int, Int, Int, AnyTotal>
+pub type AnyCheckpoint = Checkpoint<Int, Int, Int, AnyTotal>
 pub type AnyOutcome = Outcome<Int, Int, Int, AnyTotal>
 
 // The answers of some function of two Ints.
@@ -62,30 +67,62 @@ pub fn start_from_tables(
   Run.new(graph, algorithm, node => states.get(node) else 0)
 }
 
-// Wherever a run is paused, and however often, it ends with the same report.
-pub fn pausing_changes_nothing(run: AnyRun, stretches: [Size]) -> Bool fails thinknode.BadAddress {
-  claim if succeeds { result }
+type Ending = reported(Report<Int, Int, AnyTotal>) | failed(BadAddress)
+
+// Wherever a run is paused and resumed, and however often, it ends with the same report or the same
+// bad address. An `advance` only fails with that address, and trying again changes nothing.
+pub fn pausing_changes_nothing(
+  start: AnyCheckpoint,
+  algorithm: AnyAlgorithm,
+  stretches: [Size],
+) -> Bool {
+  claim result
+
+  run = Run.resume(start, algorithm)
+  expected = ending_of(run)
+  spec whole = rounds_until(run, expected)
 
   var paused = copy run
   spec var played = 0
   for stretch in stretches {
     invariant played >= 0 and identical(run.after(played), some(paused))
+    invariant identical(paused, Run.resume(paused.checkpoint, algorithm))
 
-    paused.advance(stretch)
-    proof run.rounds_add_up(played, stretch)
-    spec played += stretch
+    spec before = paused
+    failure = try_to_advance(edit paused, stretch)
+    spec more = if failure is some(problem) {
+      rounds_until(before, :failed(problem))
+    } else {
+      stretch
+    }
+
+    proof run.rounds_add_up(played, more)
+    spec played += more
+    if failure is some(problem) {
+      proof has_one_ending(run, played, :failed(problem), whole, expected)
+      if expected != :failed(problem) { return false }
+    }
+
+    paused = Run.resume(paused.checkpoint, algorithm)
   }
 
-  spec rounds_before = paused.rounds().size
-  report = paused.finish()
-  expected = run.finish()
+  ending = ending_of(paused)
   proof {
-    rest = report.rounds.size - rounds_before
-    whole = expected.rounds.size - run.rounds().size
+    rest = rounds_until(paused, ending)
     run.rounds_add_up(played, rest)
-    run.stays_finished(played + rest, whole)
-    run.stays_finished(whole, played + rest)
+    has_one_ending(run, played + rest, ending, whole, expected)
   }
 
-  report == expected
+  ending == expected
+}
+
+fn try_to_advance(edit run: AnyRun, round_count: Size) -> BadAddress? {
+  run.advance(round_count) catch problem { return problem }
+  none
+}
+
+fn ending_of(run: AnyRun) -> Ending {
+  claim comes_to(run, rounds_until(run, result), result)
+
+  :reported(run.finish() catch problem { return :failed(problem) })
 }

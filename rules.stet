@@ -147,3 +147,8 @@ internal spec fn Run.ends_with(self, report: Report<State, Weight, Total>) -> Bo
     and identical(report.graph, @checkpoint.graph)
     and identical(report.rounds, @checkpoint.rounds)
 }
+
+// Whether the run can go no further, because its next round fails with this address.
+internal spec fn Run.is_stuck_on(self, problem: BadAddress) -> Bool {
+  @checkpoint.is_to_blame(@algorithm, problem)
+}

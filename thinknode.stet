@@ -187,10 +187,22 @@ pub fn Run.inbox(self, node: Int) -> [Message] { @checkpoint.mail.inbox(node) }
 // Plays that many more rounds and pauses, or stops early if the run finishes. A round that fails
 // changes nothing, so the run stays paused just before it.
 pub fn Run.advance(edit self, round_count: Size = 1) fails BadAddress {
+  spec rounds_before = (old self).rounds().size
+
+  claim identical(@algorithm, old @algorithm)
   claim if succeeds { identical((old self).after(round_count), some(self)) }
+
+  // A failure keeps the rounds before the one that failed, and nothing of that one.
+  claim if fails problem {
+    0 <= problem.round - rounds_before < round_count
+      and identical((old self).after(problem.round - rounds_before), some(self))
+      and @is_stuck_on(problem)
+  }
 
   for played in 0..round_count {
     invariant identical((old self).after(played), some(self))
+    invariant @rounds().size == rounds_before + played
+    invariant identical(@algorithm, old @algorithm)
 
     proof { (old self).stays_finished(played, round_count) }
     if @is_finished() { return }
@@ -206,6 +218,12 @@ pub fn Run.finish(take self) -> Report<State, Weight, Total> fails BadAddress {
     result.rounds.size >= rounds_before
       and (old self).after(result.rounds.size - rounds_before) is some(end)
       and end.ends_with(result)
+  }
+
+  claim if fails problem {
+    problem.round >= rounds_before
+      and (old self).after(problem.round - rounds_before) is some(end)
+      and end.is_stuck_on(problem)
   }
 
   var run = take self

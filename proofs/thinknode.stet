@@ -32,3 +32,30 @@ internal proof fn Run.stays_finished(self, first: Int, later: Int) {
 
   if later > first { @stays_finished(first, later - 1) }
 }
+
+internal proof fn Run.cannot_go_on(self, problem: BadAddress) {
+  require @is_stuck_on(problem)
+  claim not @is_finished() and @next() is none
+
+  prove @checkpoint.steppers().has(problem.from)
+  prove not @checkpoint.is_well_addressed(@algorithm, problem.from)
+}
+
+internal proof fn Run.stays_stuck(self, first: Int, later: Int, problem: BadAddress) {
+  require 0 <= first
+  decreases later - first
+  claim if first < later and @after(first) is some(end) and end.is_stuck_on(problem) {
+    @after(later) is none
+  }
+
+  if later > first + 1 { @stays_stuck(first, later - 1, problem) }
+  if @after(first) is some(end) and end.is_stuck_on(problem) { end.cannot_go_on(problem) }
+}
+
+internal proof fn Run.is_stuck_on_one(self, problem: BadAddress, other: BadAddress) {
+  require @is_stuck_on(problem), @is_stuck_on(other)
+  claim problem == other
+
+  prove not @checkpoint.is_well_addressed(@algorithm, problem.from)
+  prove not @checkpoint.is_well_addressed(@algorithm, other.from)
+}
