@@ -2,6 +2,8 @@
 
 pub module
 
+part proofs/graphs
+
 import bytes { Bytes }
 
 // An edge that leaves some node. A graph without weights uses () as its Weight.
@@ -88,17 +90,63 @@ pub fn Graph.both_ways(self) -> Graph<Weight> {
 internal fn Graph.change_edges(edit self, node: Int, changes: [EdgeChange<Weight>]) {
   require @has_node(node), changes.all(change => @has_node(change.neighbor()))
   claim @node_count() == (old self).node_count()
+  claim identical(@edges_from(node), edges_after((old self).edges_from(node), changes))
+  claim every other in 0..@node_count() {
+    other == node or identical(@edges_from(other), (old self).edges_from(other))
+  }
 
   var last_removals = Map<Int, Int>()
   for at, change in changes {
+    invariant every i in 0..at {
+      if changes[i] is :remove(to) { last_removals.get(to) is some(last) and last >= i }
+    }
+
+    invariant every to, last in last_removals {
+      0 <= last < at and changes[last] is :remove(removed) and removed == to
+    }
+
     if change is :remove(to) { last_removals[to] = at }
   }
 
   edit edges = @outgoing[node]
+  spec before = edges
   if not last_removals.is_empty() { edges.retain(edge => not last_removals.has(edge.to)) }
+  prove identical(edges, outlasting(before, changes, 0)) by {
+    filter_same(
+      before,
+      edge => not last_removals.has(edge.to),
+      edge => not is_removed_from(changes, 0, edge.to),
+    )
+    if last_removals.is_empty() {
+      filter_all(before, edge => not is_removed_from(changes, 0, edge.to))
+    }
+  }
+
   for at, change in changes {
+    invariant identical(edges, outlasting(edges_after(before, changes[..at]), changes, at))
+
+    proof one_more_change(before, changes, at)
     :add(edge) = change else continue
     is_removed_later = last_removals.get(edge.to) is some(removal) and removal > at
+    prove is_removed_later == is_removed_from(changes, at + 1, edge.to)
     if not is_removed_later { edges.push(edge) }
+  }
+
+  proof filter_all(
+    edges_after(before, changes),
+    edge => not is_removed_from(changes, changes.size, edge.to),
+  )
+}
+
+// A node's edges after the changes are made one at a time.
+internal spec fn edges_after<Weight>(
+  edges: [Edge<Weight>],
+  changes: [EdgeChange<Weight>],
+) -> [Edge<Weight>] {
+  change = changes.last() else return edges
+  earlier = edges_after(edges, changes[..changes.size - 1])
+  match change {
+    :add(edge) => earlier + [edge]
+    :remove(to) => earlier.filter(edge => edge.to != to)
   }
 }
