@@ -39,19 +39,40 @@ UnknownNode is Shown {
 
 // Makes a graph with no edges.
 pub fn Graph.new(node_count: Size) -> Graph<Weight> {
+  claim result.node_count() == node_count
+  claim every node in 0..node_count { result.edges_from(node).is_empty() }
+
   Graph { outgoing: List.filled(node_count, List<Edge<Weight>>()) }
 }
 
 // Makes a graph without weights, that has an edge for each (from, to) pair.
 pub fn from_pairs(node_count: Size, pairs: [(Int, Int)]) -> Graph fails UnknownNode {
+  claim fails == pairs.any(pair => not (0 <= pair.0 < node_count and 0 <= pair.1 < node_count))
+  claim if succeeds {
+    result.node_count() == node_count
+      and every node in 0..node_count { follow_pairs(result.edges_from(node), node, pairs) }
+  }
+
   var graph = Graph<()>.new(node_count)
-  for (from, to) in pairs { graph.add_edge(from, to, ()) }
+  for at, (from, to) in pairs {
+    invariant graph.node_count() == node_count
+    invariant every node in 0..node_count {
+      follow_pairs(graph.edges_from(node), node, pairs[..at])
+    }
+
+    graph.add_edge(from, to, ())
+  }
+
   graph
 }
 
 pub fn Graph.node_count(self) -> Size { @outgoing.size }
 
-pub fn Graph.has_node(self, node: Int) -> Bool { 0 <= node < @outgoing.size }
+pub fn Graph.has_node(self, node: Int) -> Bool {
+  claim result == (0 <= node < @node_count())
+
+  0 <= node < @outgoing.size
+}
 
 pub fn Graph.edges_from(self, node: Int) -> [Edge<Weight>] {
   require @has_node(node)
@@ -61,12 +82,26 @@ pub fn Graph.edges_from(self, node: Int) -> [Edge<Weight>] {
 
 // Adds a node with no edges, and returns its number.
 pub fn Graph.add_node(edit self) -> Int {
+  claim result == (old self).node_count() and @node_count() == result + 1
+  claim @edges_from(result).is_empty()
+  claim every node in 0..result { identical(@edges_from(node), (old self).edges_from(node)) }
+
   @outgoing.push([])
   @outgoing.size - 1
 }
 
 // Adds an edge that goes one way.
 pub fn Graph.add_edge(edit self, from: Int, to: Int, take weight: Weight) fails UnknownNode {
+  claim succeeds == ((old self).has_node(from) and (old self).has_node(to))
+  claim @node_count() == (old self).node_count()
+  claim every node in 0..@node_count() {
+    if succeeds and node == from {
+      identical(@edges_from(node), (old self).edges_from(node) + [Edge { to, weight: old weight }])
+    } else {
+      identical(@edges_from(node), (old self).edges_from(node))
+    }
+  }
+
   if not @has_node(from) { fail UnknownNode { node: from } }
   if not @has_node(to) { fail UnknownNode { node: to } }
   @outgoing[from].push(Edge { to, weight })
@@ -75,9 +110,25 @@ pub fn Graph.add_edge(edit self, from: Int, to: Int, take weight: Weight) fails 
 // Returns the graph with an opposite edge of the same weight added for each edge, even for one that
 // already has an opposite. A node's new edges come after its own.
 pub fn Graph.both_ways(self) -> Graph<Weight> {
+  claim result.node_count() == @node_count()
+  claim every node in 0..@node_count() {
+    identical(result.edges_from(node), @edges_from(node) + @opposites_below(@node_count(), node))
+  }
+
   var outgoing = copy @outgoing
   for from, edges in @outgoing {
-    for edge in edges {
+    invariant every node in 0..@node_count() {
+      identical(outgoing[node], @edges_from(node) + @opposites_below(from, node))
+    }
+
+    for at, edge in edges {
+      invariant every node in 0..@node_count() {
+        identical(
+          outgoing[node],
+          @edges_from(node) + @opposites_below(from, node) + opposites(edges[..at], from, node),
+        )
+      }
+
       outgoing[edge.to].push(Edge { to: from, weight: edge.weight })
     }
   }
@@ -138,6 +189,8 @@ internal fn Graph.change_edges(edit self, node: Int, changes: [EdgeChange<Weight
   )
 }
 
+// The claims above are written in terms of these definitions.
+
 // A node's edges after the changes are made one at a time.
 internal spec fn edges_after<Weight>(
   edges: [Edge<Weight>],
@@ -149,4 +202,21 @@ internal spec fn edges_after<Weight>(
     :add(edge) => earlier + [edge]
     :remove(to) => earlier.filter(edge => edge.to != to)
   }
+}
+
+// Whether there's one edge for each pair that starts at the node, in the same order.
+spec fn follow_pairs(edges: [Edge], node: Int, pairs: [(Int, Int)]) -> Bool {
+  own = pairs.filter(pair => pair.0 == node)
+  edges.size == own.size and every at, edge in edges { edge.to == own[at].1 }
+}
+
+// The opposite of each of these edges of `from` that leads to `node`.
+spec fn opposites<Weight>(edges: [Edge<Weight>], from: Int, node: Int) -> [Edge<Weight>] {
+  edges.filter(edge => edge.to == node).map(edge => Edge { to: from, weight: edge.weight })
+}
+
+// The opposites of the edges that lead to `node` from the nodes below `end`.
+spec fn Graph.opposites_below(self, end: Int, node: Int) -> [Edge<Weight>] {
+  if not 0 < end <= @node_count() { return [] }
+  @opposites_below(end - 1, node) + opposites(@edges_from(end - 1), end - 1, node)
 }

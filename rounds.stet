@@ -31,6 +31,8 @@ fn Checkpoint.step_node(
   algorithm: Algorithm<State, Message, Weight, Total>,
   id: Int,
 ) -> Outcome<State, Message, Weight, Total> {
+  claim identical(@outcome_of(algorithm, id), some(result))
+
   node = Node {
     id,
     state: @states[id],
@@ -40,6 +42,11 @@ fn Checkpoint.step_node(
     total: @rounds.last()?.total,
   }
 
+  prove node.node_count == @states.size
+  prove identical(
+    node.total,
+    if @rounds.is_empty() { none } else { @rounds[@rounds.size - 1].total },
+  )
   algorithm.step(node, @mail.inbox(id))
 }
 

@@ -32,6 +32,11 @@ pub fn Node.to_neighbors<State, Weight, Total, Message: Owned + Copy>(
   self,
   message: Message,
 ) -> List<Letter<Message>> {
+  claim result.size == @edges.size
+  claim every at, letter in result {
+    letter.to == @edges[at].to and identical(letter.message, message)
+  }
+
   @edges.map(edge => Letter { to: edge.to, message })
 }
 
