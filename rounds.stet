@@ -2,11 +2,14 @@
 
 part of thinknode
 
+// A node, and the changes that its step made to its edges.
+type EdgeBatch<Weight> = (Int, List<EdgeChange<Weight>>)
+
 // What a round's steps did. It's kept apart from the run until all of them have been taken, so that
 // no step sees another's work, and a round that fails leaves no trace.
 type Changes<State: Owned + Copy, Message: Owned + Copy, Weight: Owned + Copy, Total: Summable> {
   states: List<(Int, State)> = [],
-  edges: List<(Int, List<EdgeChange<Weight>>)> = [],
+  edges: List<EdgeBatch<Weight>> = [],
   awake: List<Int> = [],
   outbox: Outbox<Message>,
   activity: Activity = Activity {},
@@ -63,6 +66,7 @@ fn Checkpoint.take_steps(
     result.fit(@graph.node_count()) and result.are_from(self, algorithm, @steppers())
   }
 
+  claim if succeeds { result.have_edges_from(self, algorithm, @steppers()) }
   claim if succeeds {
     every node: Int {
       identical(
@@ -81,6 +85,7 @@ fn Checkpoint.take_steps(
     invariant every node in due[..at] { @is_well_addressed(algorithm, node) }
     invariant changes.fit(@graph.node_count())
     invariant changes.are_from(self, algorithm, due[..at])
+    invariant changes.have_edges_from(self, algorithm, due[..at])
     invariant identical(changes.outbox.combiner(), algorithm.combine)
     invariant every node: Int {
       identical(
@@ -97,6 +102,8 @@ fn Checkpoint.take_steps(
     }
 
     prove every node in changes.awake { node < id }
+    prove every batch in changes.edges { batch.0 < id }
+    prove identical(@edge_changes_of(algorithm, id), outcome.edge_changes)
     prove identical(@letters_from(algorithm, due[at]), outcome.messages)
     spec sent = @sent_by(algorithm, due[..at])
     spec outbox = changes.outbox
@@ -135,6 +142,12 @@ fn Outcome.unknown_address<State, Message, Weight: Owned + Copy, Total>(
 fn Changes.add(edit self, id: Int, take outcome: Outcome<State, Message, Weight, Total>) {
   claim identical(@states, old @states + [(id, (old outcome).state)])
   claim @awake == if (old outcome).stays_awake { old @awake + [id] } else { old @awake }
+  claim if (old outcome).edge_changes.is_empty() {
+    identical(@edges, old @edges)
+  } else {
+    identical(@edges, old @edges + [(id, (old outcome).edge_changes)])
+  }
+
   claim identical(@outbox.combiner(), (old self).outbox.combiner())
   claim every node: Int {
     identical(@outbox.held_for(node), (old self).outbox.held_with((old outcome).messages, node))
@@ -156,6 +169,7 @@ fn Checkpoint.apply(edit self, take changes: Changes<State, Message, Weight, Tot
   proved require changes.fit(@graph.node_count())
   claim @awake == (old changes).awake and @rounds.size == old @rounds.size + 1
   claim @states.size == old @states.size
+  claim is_changed_by(old @graph, (old changes).edges, @graph)
   claim every node: Int {
     identical(@mail.inbox(node), (old changes).outbox.held_for(node))
   }
@@ -168,13 +182,7 @@ fn Checkpoint.apply(edit self, take changes: Changes<State, Message, Weight, Tot
 
   Changes { states, edges, awake, outbox, activity, total } = take changes
   var counts = activity
-  for (id, edge_changes) in edges {
-    added = edge_changes.count(change => change is :add(_))
-    edges_before = @graph.edges_from(id).size
-    @graph.change_edges(id, edge_changes)
-    counts.edges_added += added
-    counts.edges_removed += edges_before + added - @graph.edges_from(id).size
-  }
+  make_edge_changes(edit @graph, edges, edit counts)
 
   spec new_states = states
   for at, (id, state) in take states {
@@ -187,4 +195,25 @@ fn Checkpoint.apply(edit self, take changes: Changes<State, Message, Weight, Tot
   @mail = outbox.into_mail()
   prove every node in @mail.recipients { @mail.inbox(node).size > 0 and @graph.has_node(node) }
   @rounds.push(Round { activity: counts, total })
+}
+
+// Makes each batch of changes, and counts the edges that were added and removed.
+fn make_edge_changes<Weight: Owned + Copy>(
+  edit graph: Graph<Weight>,
+  batches: [EdgeBatch<Weight>],
+  edit counts: Activity,
+) {
+  proved require are_in_order(batches, graph.node_count())
+  claim is_changed_by(old graph, batches, graph)
+
+  for at, (id, edge_changes) in batches {
+    invariant is_changed_by(old graph, batches[..at], graph)
+
+    prove not is_listed(batches[..at], id)
+    added = edge_changes.count(change => change is :add(_))
+    edges_before = graph.edges_from(id).size
+    graph.change_edges(id, edge_changes)
+    counts.edges_added += added
+    counts.edges_removed += edges_before + added - graph.edges_from(id).size
+  }
 }

@@ -47,6 +47,14 @@ spec fn Checkpoint.letters_from(
   if @outcome_of(algorithm, node) is some(outcome) { outcome.messages } else { [] }
 }
 
+spec fn Checkpoint.edge_changes_of(
+  self,
+  algorithm: Algorithm<State, Message, Weight, Total>,
+  node: Int,
+) -> List<EdgeChange<Weight>> {
+  if @outcome_of(algorithm, node) is some(outcome) { outcome.edge_changes } else { [] }
+}
+
 // All that these nodes' steps send, by sender and then as sent.
 spec fn Checkpoint.sent_by(
   self,
@@ -112,12 +120,55 @@ spec fn Changes.are_from(
     and every node in @awake { nodes.has(node) }
 }
 
+// Whether the edge changes are exactly those of these nodes' steps.
+spec fn Changes.have_edges_from(
+  self,
+  checkpoint: Checkpoint<State, Message, Weight, Total>,
+  algorithm: Algorithm<State, Message, Weight, Total>,
+  nodes: [Int],
+) -> Bool {
+  (every batch in @edges {
+    nodes.has(batch.0) and identical(batch.1, checkpoint.edge_changes_of(algorithm, batch.0))
+  })
+    and every node in nodes {
+      checkpoint.edge_changes_of(algorithm, node).size == 0 or is_listed(@edges, node)
+    }
+}
+
+spec fn is_listed<Weight>(batches: [EdgeBatch<Weight>], node: Int) -> Bool {
+  any batch in batches { batch.0 == node }
+}
+
+// Whether each batch is for a different node of the graph, in ascending order.
+spec fn are_in_order<Weight>(batches: [EdgeBatch<Weight>], node_count: Int) -> Bool {
+  (every batch in batches { 0 <= batch.0 < node_count }) and every j in 0..batches.size {
+    every i in 0..j { batches[i].0 < batches[j].0 }
+  }
+}
+
+// Whether `after` is `before` with these batches of changes made, and no others.
+spec fn is_changed_by<Weight: Owned + Copy>(
+  before: Graph<Weight>,
+  batches: [EdgeBatch<Weight>],
+  after: Graph<Weight>,
+) -> Bool {
+  after.node_count() == before.node_count()
+    and (every batch in batches {
+      before.has_node(batch.0)
+        and identical(after.edges_from(batch.0), edges_after(before.edges_from(batch.0), batch.1))
+    })
+    and every node in 0..before.node_count() {
+      is_listed(batches, node) or identical(after.edges_from(node), before.edges_from(node))
+    }
+}
+
 // Whether the changes name only nodes that the graph has.
 spec fn Changes.fit(self, node_count: Int) -> Bool {
   (every entry in @states { 0 <= entry.0 < node_count })
     and (every j in 0..@states.size {
       every i in 0..j { @states[i].0 < @states[j].0 }
     })
+    and are_in_order(@edges, node_count)
     and (every node in @awake { 0 <= node < node_count })
     and (every i in 1..@awake.size { @awake[i - 1] < @awake[i] })
     and every node: Int { @outbox.held_for(node).size == 0 or 0 <= node < node_count }

@@ -8,7 +8,7 @@ pub module
 part rounds, rules, proofs/thinknode
 
 import bytes { Bytes }
-import ./graphs { Edge, EdgeChange, Graph }
+import ./graphs { Edge, EdgeChange, Graph, edges_after }
 import ./mail { Mail, Outbox, inbox_from }
 import ./totals { Summable }
 
@@ -276,6 +276,19 @@ fn Run.play_round(edit self) fails BadAddress {
       } else {
         identical(@states()[node], before.states[node]) and not @awake_nodes().has(node)
       }
+    }
+  }
+
+  // A node's edges change only by its own step, as if its changes were made one at a time.
+  claim if succeeds {
+    every node in 0..before.states.size {
+      identical(
+        @graph().edges_from(node),
+        edges_after(
+          before.graph.edges_from(node),
+          if before.is_due(node) { before.edge_changes_of(algorithm, node) } else { [] },
+        ),
+      )
     }
   }
 
