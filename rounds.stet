@@ -67,6 +67,7 @@ fn Checkpoint.take_steps(
   }
 
   claim if succeeds { result.have_edges_from(self, algorithm, @steppers()) }
+  claim if succeeds { identical(result.total, @total_from(algorithm, @steppers())) }
   claim if succeeds {
     every node: Int {
       identical(
@@ -86,6 +87,7 @@ fn Checkpoint.take_steps(
     invariant changes.fit(@graph.node_count())
     invariant changes.are_from(self, algorithm, due[..at])
     invariant changes.have_edges_from(self, algorithm, due[..at])
+    invariant identical(changes.total, @total_from(algorithm, due[..at]))
     invariant identical(changes.outbox.combiner(), algorithm.combine)
     invariant every node: Int {
       identical(
@@ -148,6 +150,12 @@ fn Changes.add(edit self, id: Int, take outcome: Outcome<State, Message, Weight,
     identical(@edges, old @edges + [(id, (old outcome).edge_changes)])
   }
 
+  claim if (old outcome).contribution is some(amount) {
+    identical(@total, if old @total is some(sum) { sum_of(sum, amount) } else { amount })
+  } else {
+    identical(@total, old @total)
+  }
+
   claim identical(@outbox.combiner(), (old self).outbox.combiner())
   claim every node: Int {
     identical(@outbox.held_for(node), (old self).outbox.held_with((old outcome).messages, node))
@@ -168,6 +176,8 @@ fn Changes.add(edit self, id: Int, take outcome: Outcome<State, Message, Weight,
 fn Checkpoint.apply(edit self, take changes: Changes<State, Message, Weight, Total>) {
   proved require changes.fit(@graph.node_count())
   claim @awake == (old changes).awake and @rounds.size == old @rounds.size + 1
+  claim identical(@rounds[..@rounds.size - 1], old @rounds)
+  claim identical(@rounds[@rounds.size - 1].total, (old changes).total)
   claim @states.size == old @states.size
   claim is_changed_by(old @graph, (old changes).edges, @graph)
   claim every node: Int {

@@ -65,6 +65,22 @@ spec fn Checkpoint.sent_by(
   senders.flat_map(sender => @letters_from(algorithm, sender))
 }
 
+// These nodes' contributions, added from first to last. It's none if they make none.
+spec fn Checkpoint.total_from(
+  self,
+  algorithm: Algorithm<State, Message, Weight, Total>,
+  nodes: [Int],
+) -> Total? {
+  last = nodes.last() else return none
+  earlier = @total_from(algorithm, nodes[..nodes.size - 1])
+  amount = @outcome_of(algorithm, last)?.contribution else return earlier
+  sum = earlier else return amount
+  sum_of(sum, amount)
+}
+
+// This is optional for the same reason as `outcome_of`.
+fn sum_of<Total: Summable>(earlier: Total, later: Total) -> Total? { earlier.plus(later) }
+
 // Every node that a step names, with its messages before its edge changes.
 spec fn Outcome.addresses(self) -> [Int] {
   @messages.map(letter => letter.to) + @edge_changes.map(change => match change {

@@ -254,7 +254,13 @@ fn Run.play_round(edit self) fails BadAddress {
   }
 
   claim identical(@algorithm, algorithm) and @states().size == before.states.size
-  claim if succeeds { @rounds().size == before.rounds.size + 1 }
+
+  // One round is recorded after the earlier ones. Its total adds up the steps' contributions.
+  claim if succeeds {
+    @rounds().last() is some(round)
+      and identical(@rounds(), before.rounds + [round])
+      and identical(round.total, before.total_from(algorithm, before.steppers()))
+  }
 
   // Each inbox has just what this round sent to it, by sender and then as sent.
   claim if succeeds {
