@@ -204,6 +204,22 @@ internal spec fn edges_after<Weight>(
   }
 }
 
+internal spec fn added_by<Weight>(changes: [EdgeChange<Weight>]) -> Int {
+  changes.count(change => change is :add(_))
+}
+
+// How many edges the changes take away. That includes any that an earlier one of them added.
+internal spec fn removed_by<Weight>(edges: [Edge<Weight>], changes: [EdgeChange<Weight>]) -> Int {
+  claim result == edges.size + added_by(changes) - edges_after(edges, changes).size
+
+  change = changes.last() else return 0
+  earlier = changes[..changes.size - 1]
+  removed_by(edges, earlier) + match change {
+    :add(_) => 0
+    :remove(to) => edges_after(edges, earlier).count(edge => edge.to == to)
+  }
+}
+
 // Whether there's one edge for each pair that starts at the node, in the same order.
 spec fn follow_pairs(edges: [Edge], node: Int, pairs: [(Int, Int)]) -> Bool {
   own = pairs.filter(pair => pair.0 == node)

@@ -182,3 +182,6 @@ internal spec fn Outbox.held_with(self, letters: [Letter<Message>], node: Int) -
   opaque
   combined(@held_for(node) + addressed_to(letters, node), @combiner())
 }
+
+// How many messages these nodes' inboxes have in all.
+internal spec fn Mail.count_for(self, nodes: [Int]) -> Int { nodes.sum(node => @inbox(node).size) }

@@ -67,6 +67,7 @@ fn Checkpoint.take_steps(
   }
 
   claim if succeeds { result.have_edges_from(self, algorithm, @steppers()) }
+  claim if succeeds { result.have_counts_from(self, algorithm, @steppers()) }
   claim if succeeds { identical(result.total, @total_from(algorithm, @steppers())) }
   claim if succeeds {
     every node: Int {
@@ -87,6 +88,7 @@ fn Checkpoint.take_steps(
     invariant changes.fit(@graph.node_count())
     invariant changes.are_from(self, algorithm, due[..at])
     invariant changes.have_edges_from(self, algorithm, due[..at])
+    invariant changes.have_counts_from(self, algorithm, due[..at])
     invariant identical(changes.total, @total_from(algorithm, due[..at]))
     invariant identical(changes.outbox.combiner(), algorithm.combine)
     invariant every node: Int {
@@ -156,6 +158,12 @@ fn Changes.add(edit self, id: Int, take outcome: Outcome<State, Message, Weight,
     identical(@total, old @total)
   }
 
+  claim @activity.steps == old @activity.steps + 1
+    and @activity.messages_sent == old @activity.messages_sent + (old outcome).messages.size
+    and @activity.messages_delivered == old @activity.messages_delivered
+    and @activity.edges_added == old @activity.edges_added
+    and @activity.edges_removed == old @activity.edges_removed
+
   claim identical(@outbox.combiner(), (old self).outbox.combiner())
   claim every node: Int {
     identical(@outbox.held_for(node), (old self).outbox.held_with((old outcome).messages, node))
@@ -178,6 +186,12 @@ fn Checkpoint.apply(edit self, take changes: Changes<State, Message, Weight, Tot
   claim @awake == (old changes).awake and @rounds.size == old @rounds.size + 1
   claim identical(@rounds[..@rounds.size - 1], old @rounds)
   claim identical(@rounds[@rounds.size - 1].total, (old changes).total)
+  claim counts_batches(
+    (old changes).activity,
+    old @graph,
+    (old changes).edges,
+    @rounds[@rounds.size - 1].activity,
+  )
   claim @states.size == old @states.size
   claim is_changed_by(old @graph, (old changes).edges, @graph)
   claim every node: Int {
@@ -215,12 +229,16 @@ fn make_edge_changes<Weight: Owned + Copy>(
 ) {
   proved require are_in_order(batches, graph.node_count())
   claim is_changed_by(old graph, batches, graph)
+  claim counts_batches(old counts, old graph, batches, counts)
 
   for at, (id, edge_changes) in batches {
     invariant is_changed_by(old graph, batches[..at], graph)
+    invariant counts_batches(old counts, old graph, batches[..at], counts)
 
     prove not is_listed(batches[..at], id)
+    prove identical(graph.edges_from(id), (old graph).edges_from(id))
     added = edge_changes.count(change => change is :add(_))
+    prove added == added_by(edge_changes)
     edges_before = graph.edges_from(id).size
     graph.change_edges(id, edge_changes)
     counts.edges_added += added

@@ -81,6 +81,46 @@ spec fn Checkpoint.total_from(
 // This is optional for the same reason as `outcome_of`.
 fn sum_of<Total: Summable>(earlier: Total, later: Total) -> Total? { earlier.plus(later) }
 
+spec fn Checkpoint.count_sent(
+  self,
+  algorithm: Algorithm<State, Message, Weight, Total>,
+  nodes: [Int],
+) -> Int {
+  nodes.sum(node => @letters_from(algorithm, node).size)
+}
+
+spec fn Checkpoint.count_added(
+  self,
+  algorithm: Algorithm<State, Message, Weight, Total>,
+  nodes: [Int],
+) -> Int {
+  nodes.sum(node => added_by(@edge_changes_of(algorithm, node)))
+}
+
+spec fn Checkpoint.count_removed(
+  self,
+  algorithm: Algorithm<State, Message, Weight, Total>,
+  nodes: [Int],
+) -> Int {
+  nodes.sum(node => removed_at(@graph, node, @edge_changes_of(algorithm, node)))
+}
+
+spec fn removed_at<Weight: Owned + Copy>(
+  graph: Graph<Weight>,
+  node: Int,
+  changes: [EdgeChange<Weight>],
+) -> Int {
+  if graph.has_node(node) { removed_by(graph.edges_from(node), changes) } else { 0 }
+}
+
+spec fn Activity.is_sum_of<Total>(self, rounds: [Round<Total>]) -> Bool {
+  @steps == rounds.sum(round => round.activity.steps)
+    and @messages_sent == rounds.sum(round => round.activity.messages_sent)
+    and @messages_delivered == rounds.sum(round => round.activity.messages_delivered)
+    and @edges_added == rounds.sum(round => round.activity.edges_added)
+    and @edges_removed == rounds.sum(round => round.activity.edges_removed)
+}
+
 // Every node that a step names, with its messages before its edge changes.
 spec fn Outcome.addresses(self) -> [Int] {
   @messages.map(letter => letter.to) + @edge_changes.map(change => match change {
@@ -149,6 +189,48 @@ spec fn Changes.have_edges_from(
     and every node in nodes {
       checkpoint.edge_changes_of(algorithm, node).size == 0 or is_listed(@edges, node)
     }
+}
+
+// Whether the changes count these nodes' steps and messages, and have as many edges to add and
+// remove. Edges aren't counted until they're changed.
+spec fn Changes.have_counts_from(
+  self,
+  checkpoint: Checkpoint<State, Message, Weight, Total>,
+  algorithm: Algorithm<State, Message, Weight, Total>,
+  nodes: [Int],
+) -> Bool {
+  @activity.steps == nodes.size
+    and @activity.messages_sent == checkpoint.count_sent(algorithm, nodes)
+    and @activity.messages_delivered == checkpoint.mail.message_count()
+    and @activity.edges_added == 0
+    and @activity.edges_removed == 0
+    and added_in(@edges) == checkpoint.count_added(algorithm, nodes)
+    and removed_in(checkpoint.graph, @edges) == checkpoint.count_removed(algorithm, nodes)
+}
+
+spec fn added_in<Weight>(batches: [EdgeBatch<Weight>]) -> Int {
+  batches.sum(batch => added_by(batch.1))
+}
+
+spec fn removed_in<Weight: Owned + Copy>(
+  graph: Graph<Weight>,
+  batches: [EdgeBatch<Weight>],
+) -> Int {
+  batches.sum(batch => removed_at(graph, batch.0, batch.1))
+}
+
+// Whether `after` is `before` with the edges that these batches add and remove counted too.
+spec fn counts_batches<Weight: Owned + Copy>(
+  before: Activity,
+  graph: Graph<Weight>,
+  batches: [EdgeBatch<Weight>],
+  after: Activity,
+) -> Bool {
+  after.steps == before.steps
+    and after.messages_sent == before.messages_sent
+    and after.messages_delivered == before.messages_delivered
+    and after.edges_added == before.edges_added + added_in(batches)
+    and after.edges_removed == before.edges_removed + removed_in(graph, batches)
 }
 
 spec fn is_listed<Weight>(batches: [EdgeBatch<Weight>], node: Int) -> Bool {

@@ -8,7 +8,7 @@ pub module
 part rounds, rules, proofs/thinknode
 
 import bytes { Bytes }
-import ./graphs { Edge, EdgeChange, Graph, edges_after }
+import ./graphs { Edge, EdgeChange, Graph, added_by, edges_after, removed_by }
 import ./mail { Mail, Outbox, inbox_from }
 import ./totals { Summable }
 
@@ -96,8 +96,15 @@ pub data Report<State, Weight: Owned + Copy = (), Total = ()> {
 
 // Adds up the activity of all the rounds.
 pub fn Report.activity(self) -> Activity {
+  claim result.is_sum_of(@rounds)
+
   var sum = Activity {}
-  for round in @rounds { sum = sum.plus(round.activity) }
+  for at, round in @rounds {
+    invariant sum.is_sum_of(@rounds[..at])
+
+    sum = sum.plus(round.activity)
+  }
+
   sum
 }
 
@@ -298,6 +305,17 @@ fn Run.play_round(edit self) fails BadAddress {
     }
   }
 
+  // The round's activity counts what its steps were given and did.
+  claim if succeeds {
+    activity = @rounds()[before.rounds.size].activity
+    activity.steps == before.steppers().size
+      and activity.messages_sent == before.count_sent(algorithm, before.steppers())
+      and activity.messages_delivered == before.mail.count_for(before.steppers())
+      and activity.edges_added == before.count_added(algorithm, before.steppers())
+      and activity.edges_removed == before.count_removed(algorithm, before.steppers())
+  }
+
+  proof @checkpoint.steppers_have_all_mail()
   changes = @checkpoint.take_steps(@algorithm)
   @checkpoint.apply(changes)
 }

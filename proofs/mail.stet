@@ -95,3 +95,22 @@ internal proof fn Outbox.posting_more(
 
   combining_in_stages(addressed_to(sent, node), addressed_to(letters, node), @combiner())
 }
+
+proof fn Mail.inboxes_below(self, end: Size) {
+  require every node in @recipients { node >= 0 }
+  claim @count_for(range_list(0, end)) == @recipients.partition_point(recipient => recipient < end)
+
+  if end > 0 {
+    @inboxes_below(end - 1)
+    prove @recipients.partition_point(recipient => recipient < end)
+      == @recipients.partition_point(recipient => recipient <= end - 1)
+  }
+}
+
+// Each message is in the inbox of just one node.
+internal proof fn Mail.inboxes_add_up(self, node_count: Size) {
+  require every node in @recipients { 0 <= node < node_count }
+  claim @count_for(range_list(0, node_count)) == @message_count()
+
+  @inboxes_below(node_count)
+}

@@ -15,6 +15,17 @@ proof fn Checkpoint.one_more_sender(
   )
 }
 
+proof fn Checkpoint.steppers_have_all_mail(self) {
+  claim @mail.count_for(@steppers()) == @mail.message_count()
+
+  @mail.inboxes_add_up(@graph.node_count())
+  filter_sum(
+    range_list(0, @graph.node_count()),
+    node => @is_due(node),
+    node => @mail.inbox(node).size,
+  )
+}
+
 internal proof fn Run.rounds_add_up(self, first: Int, second: Int) {
   require first >= 0, second >= 0
   decreases second
