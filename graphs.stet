@@ -146,6 +146,9 @@ internal fn Graph.change_edges(edit self, node: Int, changes: [EdgeChange<Weight
     other == node or identical(@edges_from(other), (old self).edges_from(other))
   }
 
+  claim @edge_count() - (old self).edge_count()
+    == @edges_from(node).size - (old self).edges_from(node).size
+
   var last_removals = Map<Int, Int>()
   for at, change in changes {
     invariant every i in 0..at {
@@ -190,6 +193,8 @@ internal fn Graph.change_edges(edit self, node: Int, changes: [EdgeChange<Weight
 }
 
 // The claims above are written in terms of these definitions.
+
+internal spec fn Graph.edge_count(self) -> Int { @outgoing.sum(edges => edges.size) }
 
 // A node's edges after the changes are made one at a time.
 internal spec fn edges_after<Weight>(

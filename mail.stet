@@ -30,18 +30,21 @@ pub Mail<Message: Bytes<For>> is Bytes
 internal fn Outbox.new(take combiner: Combiner<Message>?) -> Outbox<Message> {
   claim identical(result.combiner(), old combiner)
   claim every node: Int { result.held_for(node).size == 0 }
+  claim result.size() == 0
 
   if combiner is some(combine) { :combined(Map(), combine) } else { :separate([]) }
 }
 
 internal fn Outbox.post_all(edit self, take letters: List<Letter<Message>>) {
   claim identical(@combiner(), (old self).combiner())
+  claim if @combiner() is none { @size() == (old self).size() + (old letters).size }
   claim every node: Int {
     identical(@held_for(node), (old self).held_with(old letters, node))
   }
 
   for at, letter in take letters {
     invariant identical(@combiner(), (old self).combiner())
+    invariant if @combiner() is none { @size() == (old self).size() + at }
     invariant every node: Int {
       identical(@held_for(node), (old self).held_with((old letters)[..at], node))
     }
@@ -63,6 +66,7 @@ internal fn Outbox.post_all(edit self, take letters: List<Letter<Message>>) {
 
 fn Outbox.post(edit self, take letter: Letter<Message>) {
   claim identical(@combiner(), (old self).combiner())
+  claim if @combiner() is none { @size() == (old self).size() + 1 }
   claim every node: Int {
     identical(@held_for(node), (old self).held_with([old letter], node))
   }
@@ -78,6 +82,7 @@ fn Outbox.post(edit self, take letter: Letter<Message>) {
 }
 
 fn Outbox.into_letters(take self) -> List<Letter<Message>> {
+  claim result.size == (old self).size()
   claim every node: Int {
     identical(addressed_to(result, node), (old self).held_for(node))
   }
@@ -89,6 +94,7 @@ fn Outbox.into_letters(take self) -> List<Letter<Message>> {
 }
 
 internal fn Outbox.into_mail(take self) -> Mail<Message> {
+  claim result.message_count() == (old self).size()
   claim every node: Int { identical(result.inbox(node), (old self).held_for(node)) }
 
   var letters = @into_letters()
@@ -167,6 +173,13 @@ internal spec fn inbox_from<Message>(
 
 internal spec fn Outbox.combiner(self) -> Combiner<Message>? {
   if self is :combined(_, combine) { combine } else { none }
+}
+
+internal spec fn Outbox.size(self) -> Int {
+  match self {
+    :separate(letters) => letters.size
+    :combined(held, _) => held.size
+  }
 }
 
 // What a node's inbox would be if nothing more were posted.

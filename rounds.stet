@@ -68,6 +68,10 @@ fn Checkpoint.take_steps(
 
   claim if succeeds { result.have_edges_from(self, algorithm, @steppers()) }
   claim if succeeds { result.have_counts_from(self, algorithm, @steppers()) }
+  claim if succeeds and algorithm.combine is none {
+    result.outbox.size() == result.activity.messages_sent
+  }
+
   claim if succeeds { identical(result.total, @total_from(algorithm, @steppers())) }
   claim if succeeds {
     every node: Int {
@@ -89,6 +93,10 @@ fn Checkpoint.take_steps(
     invariant changes.are_from(self, algorithm, due[..at])
     invariant changes.have_edges_from(self, algorithm, due[..at])
     invariant changes.have_counts_from(self, algorithm, due[..at])
+    invariant if algorithm.combine is none {
+      changes.outbox.size() == changes.activity.messages_sent
+    }
+
     invariant identical(changes.total, @total_from(algorithm, due[..at]))
     invariant identical(changes.outbox.combiner(), algorithm.combine)
     invariant every node: Int {
@@ -165,6 +173,10 @@ fn Changes.add(edit self, id: Int, take outcome: Outcome<State, Message, Weight,
     and @activity.edges_removed == old @activity.edges_removed
 
   claim identical(@outbox.combiner(), (old self).outbox.combiner())
+  claim if @outbox.combiner() is none {
+    @outbox.size() == (old self).outbox.size() + (old outcome).messages.size
+  }
+
   claim every node: Int {
     identical(@outbox.held_for(node), (old self).outbox.held_with((old outcome).messages, node))
   }
@@ -192,6 +204,7 @@ fn Checkpoint.apply(edit self, take changes: Changes<State, Message, Weight, Tot
     (old changes).edges,
     @rounds[@rounds.size - 1].activity,
   )
+  claim @mail.message_count() == (old changes).outbox.size()
   claim @states.size == old @states.size
   claim is_changed_by(old @graph, (old changes).edges, @graph)
   claim every node: Int {

@@ -251,6 +251,7 @@ spec fn is_changed_by<Weight: Owned + Copy>(
   after: Graph<Weight>,
 ) -> Bool {
   after.node_count() == before.node_count()
+    and after.edge_count() == before.edge_count() + added_in(batches) - removed_in(before, batches)
     and (every batch in batches {
       before.has_node(batch.0)
         and identical(after.edges_from(batch.0), edges_after(before.edges_from(batch.0), batch.1))

@@ -315,6 +315,16 @@ fn Run.play_round(edit self) fails BadAddress {
       and activity.edges_removed == before.count_removed(algorithm, before.steppers())
   }
 
+  // Whatever the rules above come to, no message or edge appears or vanishes without being counted.
+  claim if succeeds {
+    activity = @rounds()[before.rounds.size].activity
+    activity.messages_delivered == before.mail.message_count()
+      and (algorithm.combine is not none
+        or @checkpoint.mail.message_count() == activity.messages_sent)
+      and @graph().edge_count()
+        == before.graph.edge_count() + activity.edges_added - activity.edges_removed
+  }
+
   proof @checkpoint.steppers_have_all_mail()
   changes = @checkpoint.take_steps(@algorithm)
   @checkpoint.apply(changes)
