@@ -8,6 +8,12 @@ import ./graphs { Graph }
 import ./thinknode { Algorithm, Node, Outcome, Run }
 
 fn step<Weight>(node: Node<Int, Weight>, inbox: [Int]) -> Outcome<Int, Int, Weight> {
+  // It only names its neighbors, which is why a run can't fail.
+  claim result.edge_changes.is_empty()
+  claim every letter in result.messages {
+    any edge in node.edges { edge.to == letter.to }
+  }
+
   smallest = min(node.state, inbox.min() else node.state)
   is_news = node.round == 0 or smallest < node.state
   Outcome { state: smallest, messages: if is_news { node.to_neighbors(smallest) } else { [] } }

@@ -9,6 +9,12 @@ import ./graphs { Graph, UnknownNode }
 import ./thinknode { Algorithm, Node, Outcome, Run }
 
 fn step<Weight>(node: Node<Int?, Weight>, inbox: [Int]) -> Outcome<Int?, Int, Weight> {
+  // It only names its neighbors, which is why a run can't fail.
+  claim result.edge_changes.is_empty()
+  claim every letter in result.messages {
+    any edge in node.edges { edge.to == letter.to }
+  }
+
   hop_count = node.state else inbox.min()
 
   // Only the source starts with a count.

@@ -6,7 +6,9 @@
 
 part proofs/proved
 
-import ./graphs { Edge, Graph }
+import ./components
+import ./graphs { Edge, Graph, UnknownNode }
+import ./hops
 import ./thinknode { Algorithm, BadAddress, Checkpoint, Node, Outcome, Report, Run }
 import ./totals { Summable }
 
@@ -65,6 +67,14 @@ pub fn start_from_tables(
   }
 
   Run.new(graph, algorithm, node => states.get(node) else 0)
+}
+
+// These two put the examples in this proof. Otherwise they're proved as a program of their own,
+// which never calls `advance`, and so reports its invariants as not proved.
+pub fn label_components(graph: Graph<Int>) -> List<Int> { components.label(graph) }
+
+pub fn count_hops(graph: Graph<Int>, source: Int) -> List<Int?> fails UnknownNode {
+  hops.count(graph, source)
 }
 
 type Ending = reported(Report<Int, Int, AnyTotal>) | failed(BadAddress)

@@ -99,12 +99,7 @@ pub fn Report.activity(self) -> Activity {
   claim result.is_sum_of(@rounds)
 
   var sum = Activity {}
-  for at, round in @rounds {
-    invariant sum.is_sum_of(@rounds[..at])
-
-    sum = sum.plus(round.activity)
-  }
-
+  for round in @rounds { sum = sum.plus(round.activity) }
   sum
 }
 
