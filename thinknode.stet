@@ -5,7 +5,7 @@
 
 pub module
 
-part rounds, rules, proofs/thinknode
+part rounds, rules, proofs/rounds, proofs/thinknode
 
 import bytes { Bytes }
 import ./graphs { Edge, EdgeChange, Graph, added_by, edges_after, removed_by }
