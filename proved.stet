@@ -6,6 +6,7 @@
 
 part proofs/proved
 
+import bytes
 import ./components
 import ./graphs { Edge, Graph, UnknownNode }
 import ./hops
@@ -135,4 +136,12 @@ fn ending_of(run: AnyRun) -> Ending {
   claim comes_to(run, rounds_until(run, result), result)
 
   :reported(run.finish() catch problem { return :failed(problem) })
+}
+
+// A saved checkpoint is always accepted, and is read back just as it was.
+pub proof fn saving_changes_nothing(checkpoint: Checkpoint<Int, Int, Int, Int>) {
+  claim identical(
+    bytes.try_decode<Checkpoint<Int, Int, Int, Int>>(bytes.encode(checkpoint)),
+    some(checkpoint),
+  )
 }
