@@ -54,15 +54,7 @@ pub fn from_pairs(node_count: Size, pairs: [(Int, Int)]) -> Graph fails UnknownN
   }
 
   var graph = Graph<()>.new(node_count)
-  for at, (from, to) in pairs {
-    invariant graph.node_count() == node_count
-    invariant every node in 0..node_count {
-      follow_pairs(graph.edges_from(node), node, pairs[..at])
-    }
-
-    graph.add_edge(from, to, ())
-  }
-
+  for (from, to) in pairs { graph.add_edge(from, to, ()) }
   graph
 }
 
@@ -117,10 +109,6 @@ pub fn Graph.both_ways(self) -> Graph<Weight> {
 
   var outgoing = copy @outgoing
   for from, edges in @outgoing {
-    invariant every node in 0..@node_count() {
-      identical(outgoing[node], @edges_from(node) + @opposites_below(from, node))
-    }
-
     for at, edge in edges {
       invariant every node in 0..@node_count() {
         identical(

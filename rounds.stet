@@ -221,12 +221,7 @@ fn Checkpoint.apply(edit self, take changes: Changes<State, Message, Weight, Tot
   var counts = activity
   make_edge_changes(edit @graph, edges, edit counts)
 
-  spec new_states = states
-  for at, (id, state) in take states {
-    invariant every i in 0..at { identical(@states[new_states[i].0], new_states[i].1) }
-
-    @states[id] = state
-  }
+  for (id, state) in take states { @states[id] = state }
 
   @awake = awake
   @mail = outbox.into_mail()
@@ -248,10 +243,7 @@ fn make_edge_changes<Weight: Owned + Copy>(
     invariant is_changed_by(old graph, batches[..at], graph)
     invariant counts_batches(old counts, old graph, batches[..at], counts)
 
-    prove not is_listed(batches[..at], id)
-    prove identical(graph.edges_from(id), (old graph).edges_from(id))
     added = edge_changes.count(change => change is :add(_))
-    prove added == added_by(edge_changes)
     edges_before = graph.edges_from(id).size
     graph.change_edges(id, edge_changes)
     counts.edges_added += added

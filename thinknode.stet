@@ -209,7 +209,6 @@ pub fn Run.advance(edit self, round_count: Size = 1) fails BadAddress {
   for played in 0..round_count {
     invariant identical((old self).after(played), some(self))
     invariant @rounds().size == rounds_before + played
-    invariant identical(@algorithm, old @algorithm)
 
     proof { (old self).stays_finished(played, round_count) }
     if @is_finished() { return }

@@ -28,11 +28,7 @@ proof fn removing_early<Weight>(
     outlasting(edges, changes, at),
   )
 
-  if edges.last() is some(last) {
-    removing_early(edges[..edges.size - 1], changes, at, to)
-    prove is_removed_from(changes, at, last.to)
-      == (last.to == to or is_removed_from(changes, at + 1, last.to))
-  }
+  if edges.last() is some(last) { removing_early(edges[..edges.size - 1], changes, at, to) }
 }
 
 // The edges that will last only change when one is added that isn't removed later.
@@ -48,7 +44,6 @@ proof fn one_more_change<Weight>(edges: [Edge<Weight>], changes: [EdgeChange<Wei
   }
 
   earlier = edges_after(edges, changes[..at])
-  prove identical(changes[..at + 1][..at], changes[..at])
   if changes[at] is :add(edge) {
     filter_same(
       earlier,

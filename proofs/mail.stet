@@ -58,8 +58,6 @@ proof fn inbox_is_stretch<Message>(letters: [Letter<Message>], node: Int, start:
   require 0 <= start <= end <= letters.size
   require every at, letter in letters { (letter.to == node) == (start <= at < end) }
   claim identical(addressed_to(letters, node), letters[start..end].map(letter => letter.message))
-
-  filter_all(letters[start..end], letter => letter.to == node)
 }
 
 // Combining some messages early doesn't change what they all come to.

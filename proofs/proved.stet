@@ -25,13 +25,10 @@ proof fn has_one_ending(run: AnyRun, first: Int, ending: Ending, second: Int, ot
   run.stays_finished(first, second)
   run.stays_finished(second, first)
   if ending is :failed(problem) and run.after(first) is some(end) {
-    end.cannot_go_on(problem)
     run.stays_stuck(first, second, problem)
   }
 
   if other is :failed(problem) and run.after(second) is some(end) {
-    end.cannot_go_on(problem)
     run.stays_stuck(second, first, problem)
-    if ending is :failed(earlier) and first == second { end.is_stuck_on_one(problem, earlier) }
   }
 }

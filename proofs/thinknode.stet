@@ -19,11 +19,6 @@ proof fn Checkpoint.steppers_have_all_mail(self) {
   claim @mail.count_for(@steppers()) == @mail.message_count()
 
   @mail.inboxes_add_up(@graph.node_count())
-  filter_sum(
-    range_list(0, @graph.node_count()),
-    node => @is_due(node),
-    node => @mail.inbox(node).size,
-  )
 }
 
 internal proof fn Run.rounds_add_up(self, first: Int, second: Int) {
@@ -44,14 +39,14 @@ internal proof fn Run.stays_finished(self, first: Int, later: Int) {
   if later > first { @stays_finished(first, later - 1) }
 }
 
-internal proof fn Run.cannot_go_on(self, problem: BadAddress) {
+proof fn Run.cannot_go_on(self, problem: BadAddress) {
   require @is_stuck_on(problem)
   claim not @is_finished() and @next() is none
 
   prove @checkpoint.steppers().has(problem.from)
-  prove not @checkpoint.is_well_addressed(@algorithm, problem.from)
 }
 
+// No run gets past a round that fails.
 internal proof fn Run.stays_stuck(self, first: Int, later: Int, problem: BadAddress) {
   require 0 <= first
   decreases later - first
@@ -61,12 +56,4 @@ internal proof fn Run.stays_stuck(self, first: Int, later: Int, problem: BadAddr
 
   if later > first + 1 { @stays_stuck(first, later - 1, problem) }
   if @after(first) is some(end) and end.is_stuck_on(problem) { end.cannot_go_on(problem) }
-}
-
-internal proof fn Run.is_stuck_on_one(self, problem: BadAddress, other: BadAddress) {
-  require @is_stuck_on(problem), @is_stuck_on(other)
-  claim problem == other
-
-  prove not @checkpoint.is_well_addressed(@algorithm, problem.from)
-  prove not @checkpoint.is_well_addressed(@algorithm, other.from)
 }
