@@ -10,7 +10,7 @@
 2. An inbox is always in the same order: by sender, and then as sent.
 3. A node takes one step in a round if it's awake or has mail, and otherwise is left alone.
 4. A run is finished exactly when every node sleeps and no message is pending.
-5. Pausing and resuming never changes the result.
+5. Pausing and resuming never changes the result, whether that's a report or a bad address.
 6. No step sees anything that was done in its own round, and a round happens completely or not at all.
 
 ## Other rules

@@ -74,7 +74,7 @@ Every node takes a step in round 0. Nothing that a step does is seen until the n
 
 Each of the `rounds` has its `total` and its `activity`: the steps taken, messages sent and delivered, and edges added and removed. `report.activity()` adds them up.
 
-If a step names a node that doesn't exist, the call fails with a `BadAddress`, and that whole round is left unplayed.
+If a step names a node that doesn't exist, the call fails with a `BadAddress`, and that whole round is left unplayed. An `advance` of several rounds keeps those before it.
 
 To pause for longer than the program runs, save `bytes.encode(run.checkpoint)`, and read it back with `bytes.try_decode<Checkpoint<State, Message, Weight, Total>>(saved)`. Your own types then need to be `Bytes`.
 
@@ -84,14 +84,29 @@ A run uses one core. A round's cost depends on its steps and messages, and not o
 Component labeling takes a round for each hop that a label travels, and a node may change its label in each. So on a long path that's numbered in order, its work grows with the square of the length.
 
 ## What's proved
-- After a round, each inbox has exactly the messages that the round sent to that node, once each, by sender and then as sent. With a combiner, it has their fold.
+**A round** (the claims of `Run.play_round`, in the terms of rules.stet)
+- Each inbox has exactly the messages that the round sent to that node, once each, by sender and then as sent. With a combiner, it has their fold.
 - A node that's awake or has mail gets the state and the sleep that its step asks for, given its inbox and the run as it was before the round. Any other node keeps its state and stays asleep.
+- A node's edges are what its step's changes make of them, taken one at a time. No other edge changes.
+- The round's total is its contributions, added by the total's `plus` in order of node, or none if there aren't any. That's what the next round's steps see.
+- Its activity counts exactly the steps taken, the messages sent and delivered, and the edges added and removed. Earlier rounds' records don't change, and `report.activity()` is the sum of them all.
+- The counts balance. Every pending message is counted as delivered, without a combiner as many are left pending as were sent, and the number of edges changes by those added less those removed.
+- It fails exactly when a message or an edge change names a node that doesn't exist. It then names the first such address, and changes nothing.
+
+**A run**
+- It starts with the given graph and states, every node awake and no mail.
 - `is_finished()` is true exactly when every node sleeps and no message is pending, and `finish()` reports only on a finished run.
-- If a run ends with a report both with pauses and without them, the two reports are the same.
-- A round fails only if a step names a node that doesn't exist, and then it changes nothing.
+- `advance` plays that many rounds, unless the run finishes first. If it fails, the run is paused just before the round that failed.
+- However a run is paused and resumed from its checkpoint, it ends as it does without pauses: with the same report, or with the same bad address. An `advance` only fails with that address, and trying again doesn't change the ending. This takes both runs to come to an end.
+- A checkpoint whose states, messages, weights and totals are Ints is read back from bytes just as it was.
 
-The proofs are checked for the package's own algorithms, and for a step and a combiner that look up their answers in arbitrary tables of Ints (proved.stet). They aren't repeated for your types, and don't say that a run ends or never panics.
+**A graph.** `new`, `from_pairs`, `add_node`, `add_edge` and `both_ways` make exactly the nodes and edges that they should, and fail only when an edge's end doesn't exist. `to_neighbors` addresses one copy of the message along each edge.
 
-**Only tested:** edge changes, totals, activity counts, saving a checkpoint, and the answers of the two examples. A plain model of the spec checks the first three round by round, and Stet's graph library checks the examples.
+**Where the proofs stop**
+- They're checked for the package's own algorithms, and for stand-ins over Ints (proved.stet). Those look up their answers in arbitrary tables: the step by all that it's shown, and the combiner, the total's `plus` and the initial states by their arguments. They aren't repeated for your types or functions.
+- They're about calls that return or fail. They don't say that a run ends or never panics, and say nothing of a round in which a step panics.
+- A run has to be resumed with the algorithm that it came from, and nothing checks that.
 
-**Checked at run time:** a checkpoint whose parts don't fit together is refused when it's read, though one with a changed state or message isn't noticed. An Int total that overflows panics, as does `edges_from` for a node that doesn't exist.
+**Only tested:** the answers of the two examples, which are compared with Stet's graph library; the `plus` of Int and F64; saving other types; and refusing a checkpoint that's cut short. A plain model of the spec also checks whole runs, including those that fail, and a script checks graphs of a million nodes.
+
+**Checked at run time:** a checkpoint whose parts don't fit together is refused when it's read, though one with a changed state or message isn't noticed. An Int total that overflows panics, as does `edges_from` for a node that doesn't exist. The examples would panic on a bad address, though each one's step is proved to name only its node's neighbors.
