@@ -12,10 +12,11 @@ pub data Letter<Message> { to: Int, message: Message }
 internal type Combiner<Message> = fn(Message, Message) -> Message
 
 // The messages that a round has sent so far. They're combined as they're posted, so that with a
-// combiner a round holds only one message for each node.
+// combiner a round holds only one message for each node. The combiner is borrowed, since it may
+// hold a large setting.
 internal type Outbox<Message: Owned + Copy> =
   | separate(List<Letter<Message>>)
-  | combined(Map<Int, Message>, Combiner<Message>)
+  | combined(Map<Int, Message>, read Combiner<Message>)
 
 // Every node's inbox. The messages lie end to end, in order of their recipients, so that a round's
 // cost depends on how much was sent, and not on the size of the graph.
@@ -27,8 +28,8 @@ internal type Mail<Message: Owned + Copy> {
 
 pub Mail<Message: Bytes<For>> is Bytes
 
-internal fn Outbox.new(take combiner: Combiner<Message>?) -> Outbox<Message> {
-  claim identical(result.combiner(), old combiner)
+internal fn Outbox.new(combiner: Combiner<Message>?) -> Outbox<Message> {
+  claim identical(result.combiner(), combiner)
   claim every node: Int { result.held_for(node).size == 0 }
   claim result.size() == 0
 

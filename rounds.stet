@@ -29,6 +29,14 @@ fn Checkpoint.due_nodes(self) -> List<Int> {
   nodes
 }
 
+// Lends the previous round's total, which `@rounds.last()?.total` would copy.
+fn Checkpoint.last_total(self) -> read Total? {
+  claim identical(result, if @rounds.is_empty() { none } else { @rounds[@rounds.size - 1].total })
+
+  round = try @rounds.last()
+  round.total
+}
+
 fn Checkpoint.step_node(
   self,
   algorithm: Algorithm<State, Message, Weight, Total>,
@@ -42,7 +50,7 @@ fn Checkpoint.step_node(
     edges: @graph.edges_from(id),
     round: @rounds.size,
     node_count: @graph.node_count(),
-    total: @rounds.last()?.total,
+    total: @last_total(),
   }
 
   prove node.node_count == @states.size
@@ -57,6 +65,7 @@ fn Checkpoint.take_steps(
   self,
   algorithm: Algorithm<State, Message, Weight, Total>,
 ) -> Changes<State, Message, Weight, Total> fails BadAddress {
+  from algorithm  // The outbox borrows its combiner.
   claim if fails problem { @is_to_blame(algorithm, problem) }
   claim if succeeds {
     every node in @steppers() { @is_well_addressed(algorithm, node) }
@@ -127,6 +136,8 @@ fn Checkpoint.take_steps(
     } by {
       outbox.posting_more(sent, letters, node)
     }
+
+    prove identical(@sent_by(algorithm, due[..at + 1]), sent + letters)
   }
 
   changes

@@ -13,6 +13,9 @@ proof fn Checkpoint.one_more_sender(
     @sent_by(algorithm, senders[..at + 1]),
     @sent_by(algorithm, senders[..at]) + @letters_from(algorithm, senders[at]),
   )
+
+  claim @count_sent(algorithm, senders[..at + 1])
+    == @count_sent(algorithm, senders[..at]) + @letters_from(algorithm, senders[at]).size
 }
 
 proof fn Checkpoint.steppers_have_all_mail(self) {
