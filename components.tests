@@ -17,3 +17,10 @@ test "labels agree with the graph library's components" (edges: List<(NodeId, No
     expect members.all(node => labels[node] == members.min())
   }
 }
+
+// This would run past Stet's limit on a test's work if each node changed its label in each round.
+test "a long path that's numbered in order is labeled quickly" {
+  node_count = 20_000
+  graph = graphs.from_pairs(node_count, List.filled_by(node_count - 1, node => (node, node + 1)))
+  expect label(graph) == List.filled(node_count, 0)
+}
