@@ -24,3 +24,30 @@ test "a long path that's numbered in order is labeled quickly" {
   graph = graphs.from_pairs(node_count, List.filled_by(node_count - 1, node => (node, node + 1)))
   expect label(graph) == List.filled(node_count, 0)
 }
+
+// The ways that a user might number things that lie in a row.
+type Numbering = forward | backward | two_kinds_in_turn | from_both_ends
+
+fn Numbering.number_at(self, position: Int, count: Int) -> Int {
+  match self {
+    :forward => position
+    :backward => count - 1 - position
+    :two_kinds_in_turn => position / 2 + position % 2 * count / 2
+    :from_both_ends => if position % 2 == 0 { position / 2 } else { count - 1 - position / 2 }
+  }
+}
+
+test "a long strip is labeled quickly, however it's numbered" {
+  node_count = 20_000
+  width = each(1, 2)
+  numbering = each(Numbering.all)
+  numbers = List.filled_by(node_count, position => numbering.number_at(position, node_count))
+
+  var pairs = List<(Int, Int)>()
+  for position, node in numbers {
+    if position % width > 0 { pairs.push((numbers[position - 1], node)) }
+    if position >= width { pairs.push((numbers[position - width], node)) }
+  }
+
+  expect label(graphs.from_pairs(node_count, pairs)) == List.filled(node_count, 0)
+}
