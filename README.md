@@ -81,7 +81,7 @@ To pause for longer than the program runs, save `bytes.encode(run.checkpoint)`, 
 ## Speed
 A run uses one core. A round's cost depends on its steps and messages, and not on the nodes that sleep, though removing edges takes a pass over that node's edges. With a million nodes, labeling a random graph of three million edges took about 8 s, and counting hops along a path, in a million rounds, took 0.2 s.
 
-Component labeling takes a round for each hop that a label travels, and a node may change its label in each. So on a long path that's numbered in order, its work grows with the square of the length.
+`components.label` shuffles the nodes' numbers for its run, so that an orderly numbering doesn't slow it down. `components.start` can't, since its states are the labels. On a long path or a grid that's numbered in order, most of its nodes change their label in every round, so a path of 20,000 nodes or a grid of 500 by 500 takes it about 13 s.
 
 ## What's proved
 **A round** (the claims of `Run.play_round`, in the terms of rules.stet)

@@ -4,6 +4,7 @@
 
 pub module
 
+import random
 import ./graphs { Graph }
 import ./thinknode { Algorithm, Node, Outcome, Run }
 
@@ -24,12 +25,23 @@ fn smaller(a: Int, b: Int) -> Int { min(a, b) }
 pub fn algorithm<Weight>() -> Algorithm<Int, Int, Weight> { Algorithm { step, combine: smaller } }
 
 // Sets up a run whose states end as the labels. An edge joins its ends whichever way it points.
+// On a long path or a grid that's numbered in order, most nodes hear of a smaller number in every
+// round, so `label` is far quicker there.
 pub fn start<Weight: Owned + Copy>(graph: Graph<Weight>) -> Run<Int, Int, Weight> {
   Run.new(graph.both_ways(), algorithm(), node => node)
 }
 
 // Returns each node's label.
 pub fn label<Weight: Owned + Copy>(graph: Graph<Weight>) -> List<Int> {
-  report = start(graph).finish() catch _ { panic("labels are only sent along edges") }
-  report.states
+  // If the nodes start with shuffled numbers, each only hears of a smaller one a few times.
+  var marks = List<Int>.filled_by(graph.node_count(), node => node)
+  var rng = random.new(0)
+  rng.shuffle(edit marks)
+
+  run = Run.new(graph.both_ways(), algorithm<Weight>(), node => marks[node])
+  report = run.finish() catch _ { panic("labels are only sent along edges") }
+
+  // The nodes of a component now share a mark, and the first of them gives it its label.
+  var first_nodes = Map<Int, Int>()
+  List.filled_by(graph.node_count(), node => first_nodes.get_or_insert(report.states[node], node))
 }

@@ -12,7 +12,9 @@ type NodeId = Int where 0 <= it < 16
 
 test "labels agree with the graph library's components" (edges: List<(NodeId, NodeId)>) {
   pairs = edges.map(((from, to)) => (Int(from), Int(to)))
-  labels = label(graphs.from_pairs(16, pairs))
+  graph = graphs.from_pairs(16, pairs)
+  labels = label(graph)
+  expect start(graph).finish().states == labels
   for members in (try reference.Graph.from_edges(16, pairs)).connected_components().to_lists() {
     expect members.all(node => labels[node] == members.min())
   }

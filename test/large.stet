@@ -34,6 +34,19 @@ fn label_random_graph() {
   timed("components of a random graph", () => components.label(graph) == expected)
 }
 
+// The nodes are numbered row by row, as an image's pixels are.
+fn label_grid() {
+  width = node_count.isqrt()
+  var pairs = List<(Int, Int)>()
+  for node in 0..node_count {
+    if node % width > 0 { pairs.push((node - 1, node)) }
+    if node >= width { pairs.push((node - width, node)) }
+  }
+
+  graph = graphs.from_pairs(node_count, pairs)
+  timed("components of a grid", () => components.label(graph) == List.filled(node_count, 0))
+}
+
 // This takes a round for each node, so a round mustn't look at the nodes that are asleep.
 fn walk_long_path() {
   graph = graphs.from_pairs(node_count, List.filled_by(node_count - 1, node => (node, node + 1)))
@@ -82,6 +95,7 @@ fn save_busy_run() {
 
 fn main() {
   label_random_graph()
+  label_grid()
   walk_long_path()
   empty_hub()
   save_busy_run()
