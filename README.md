@@ -79,7 +79,9 @@ If a step names a node that doesn't exist, the call fails with a `BadAddress`, a
 To pause for longer than the program runs, save `bytes.encode(run.checkpoint)`, and read it back with `bytes.try_decode<Checkpoint<State, Message, Weight, Total>>(saved)`. Your own types then need to be `Bytes`.
 
 ## Speed
-A run uses one core. A round's cost depends on its steps and messages, and not on the nodes that sleep, though removing edges takes a pass over that node's edges. With a million nodes, labeling a random graph of three million edges took about 8 s, and counting hops along a path, in a million rounds, took 0.2 s.
+A run uses one core. A round's cost depends on its steps and messages, and not on the nodes that sleep, though removing edges takes a pass over that node's edges. With a million nodes, labeling a random graph of three million edges took about 6 s, labeling a grid took 4 s, and counting hops along a path, in a million rounds, took 0.1 s.
+
+A round copies neither the algorithm's settings nor the total that its steps are shown. But a step returns a whole new state, and `plus` and `combine` each return a new value. So a large state is copied at each of its node's steps, and a total or a combined message that grows, such as a histogram, may be copied for each thing that's added to it.
 
 `components.label` shuffles the nodes' numbers for its run, so that an orderly numbering doesn't slow it down. `components.start` can't, since its states are the labels. On a long path or a grid that's numbered in order, most of its nodes change their label in every round, so a path of 20,000 nodes or a grid of 500 by 500 takes it about 13 s.
 
@@ -105,8 +107,8 @@ A run uses one core. A round's cost depends on its steps and messages, and not o
 **Where the proofs stop**
 - They're checked for the package's own algorithms, and for stand-ins over Ints (proved.stet). Those look up their answers in arbitrary tables: the step by all that it's shown, and the combiner, the total's `plus` and the initial states by their arguments. They aren't repeated for your types or functions.
 - They're about calls that return or fail. They don't say that a run ends or never panics, and say nothing of a round in which a step panics.
-- A run has to be resumed with the algorithm that it came from, and nothing checks that.
+- A run has to be resumed with the algorithm that it came from, and nothing checks that. Another one of the same types gives wrong answers with no warning.
 
-**Only tested:** the answers of the two examples, which are compared with Stet's graph library; the `plus` of Int and F64; saving other types; and refusing a checkpoint that's cut short. A plain model of the spec also checks whole runs, including those that fail, and a script checks graphs of a million nodes.
+**Only tested:** the answers of the two examples, which are compared with Stet's graph library; the `plus` of Int and F64; saving other types; and refusing a checkpoint that's cut short. A plain model of the spec also checks whole runs, including those that fail, and a script checks graphs of a million nodes. Nothing about speed is proved, but tests check that a large setting, total, weight or sleeping state doesn't slow a round.
 
-**Checked at run time:** a checkpoint whose parts don't fit together is refused when it's read, though one with a changed state or message isn't noticed. An Int total that overflows panics, as does `edges_from` for a node that doesn't exist. The examples would panic on a bad address, though each one's step is proved to name only its node's neighbors.
+**Checked at run time:** a checkpoint is refused when it's read if it names a node that its graph doesn't have, has the wrong number of states, or has its mail or its awake nodes out of order. Other damage isn't noticed, such as a changed state, message, edge, total or count, so keep a checksum with it if your storage can change bytes. An Int total panics if it overflows, even partway through a sum that would fit. So does `edges_from` for a node that doesn't exist. The examples would panic on a bad address, though each one's step is proved to name only its node's neighbors.
