@@ -53,11 +53,6 @@ fn Checkpoint.step_node(
     total: @last_total(),
   }
 
-  prove node.node_count == @states.size
-  prove identical(
-    node.total,
-    if @rounds.is_empty() { none } else { @rounds[@rounds.size - 1].total },
-  )
   algorithm.step(node, @mail.inbox(id))
 }
 
@@ -131,6 +126,11 @@ fn Checkpoint.take_steps(
     spec letters = outcome.messages
     changes.add(id, outcome)
     proof @one_more_sender(algorithm, due, at)
+
+    // The proof passes without this, but only by a much longer search.
+    prove added_in(changes.edges) == @count_added(algorithm, due[..at + 1])
+      and removed_in(@graph, changes.edges) == @count_removed(algorithm, due[..at + 1])
+
     prove every node: Int {
       identical(changes.outbox.held_for(node), inbox_from(sent + letters, node, algorithm.combine))
     } by {
