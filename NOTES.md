@@ -1,14 +1,10 @@
 # Notes
 
 ## Open questions about the spec
-- **Which fixed order does an inbox have?** The spec doesn't say. Here it's by the sender's number, and then in the order that the sender listed its messages.
-- **Whose edges may a step change?** Here, only those that leave its own node. It can't add or remove nodes, which the spec doesn't mention.
-- **How long does a total last?** Here, one round: it's summed in one, and seen in the next. The report keeps each round's.
 - **Should a damaged checkpoint be refused?** Here, only if it's malformed. Of the 832 one-bit changes to a small saved run, 91 are accepted, and 25 of those end with wrong states. A checksum would catch them, but the package would need its own calls to save and load.
 - **Should `resume` refuse another algorithm's checkpoint?** Here it takes any of the same types, and the answers are then wrong with no warning. To check, each algorithm would need a name and a version that are saved with it.
 - **Should `components.start` be as quick as `components.label`?** Here its states are the labels, so it takes 150 s on a grid of a million nodes that `label` does in 4 s. To be as quick, its callers would have to turn its states into labels with a second call.
-- **Should a step or a total's `plus` change its value in place?** Here each returns a new one, so a histogram of 40,000 keys takes 1 s to add up, and four times as long for twice as many. Changing that would change every user's functions.
-- **Should an Int total that overflows be a failure that the caller can catch?** Here it panics, as Int arithmetic does.
+- **Should a total's `plus` change its value in place?** Here it returns a new one, so a histogram of 40,000 keys takes 1 s to add up, and four times as long for twice as many. Changing that would change every user's functions.
 
 ## Rules that must always hold
 1. A message arrives exactly once, at the node it was sent to, in the round after it was sent. If it's combined, it counts exactly once in the combined message.
@@ -20,6 +16,10 @@
 7. A round doesn't pay for what its steps leave alone: sleeping nodes, settings, weights or the size of the last total.
 
 ## Other rules
+- A step changes only the edges that leave its own node. It can't add or remove nodes.
+- A total is summed in one round, and seen only in the next. The report keeps each round's.
+- A step and a combiner return new values, and change nothing in place.
+- An Int total that overflows panics.
 - Only mail wakes a sleeping node. An edge change or a total doesn't, and neither keeps a run going.
 - A message is still delivered if its sender removes the edge to that node in the same step.
 - Removing an edge that isn't there does nothing, provided that the node it names exists.
