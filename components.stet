@@ -22,7 +22,9 @@ fn step<Weight>(node: Node<Int, Weight>, inbox: [Int]) -> Outcome<Int, Int, Weig
 
 fn smaller(a: Int, b: Int) -> Int { min(a, b) }
 
-pub fn algorithm<Weight>() -> Algorithm<Int, Int, Weight> { Algorithm { step, combine: smaller } }
+pub fn algorithm<Weight>() -> Algorithm<Int, Int, Weight> {
+  Algorithm { step, combine: smaller, name: "thinknode/components 1" }
+}
 
 // Sets up a run whose states end as the labels. An edge joins its ends whichever way it points.
 // On a long path or a grid that's numbered in order, most nodes hear of a smaller number in every

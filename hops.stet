@@ -28,7 +28,9 @@ fn step<Weight>(node: Node<Int?, Weight>, inbox: [Int]) -> Outcome<Int?, Int, We
 
 fn smaller(a: Int, b: Int) -> Int { min(a, b) }
 
-pub fn algorithm<Weight>() -> Algorithm<Int?, Int, Weight> { Algorithm { step, combine: smaller } }
+pub fn algorithm<Weight>() -> Algorithm<Int?, Int, Weight> {
+  Algorithm { step, combine: smaller, name: "thinknode/hops 1" }
+}
 
 // Sets up a run whose states end as the counts. Edges are only followed the way that they point.
 pub fn start<Weight: Owned + Copy>(take graph: Graph<Weight>, source: Int) -> Run<Int?, Int, Weight>

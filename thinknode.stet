@@ -5,9 +5,9 @@
 
 pub module
 
-part rounds, rules, proofs/rounds, proofs/thinknode
+part rounds, rules, saving, proofs/rounds, proofs/thinknode
 
-import bytes { Bytes }
+import bytes { Anywhere, Bytes }
 import ./graphs { Edge, EdgeChange, Graph, added_by, edges_after, removed_by }
 import ./mail { Mail, Outbox, inbox_from }
 import ./totals { Summable }
@@ -57,12 +57,17 @@ pub data Outcome<State, Message, Weight = (), Total = ()> {
   stays_awake: Bool = false,
 }
 
+pub type AlgorithmName = Text where not it.is_empty()
+
 pub data Algorithm<State, Message, Weight = (), Total = ()> {
   // This is given a node and its inbox, which is in order of sender, and then as sent.
   step: fn(Node<State, Weight, Total>, [Message]) -> Outcome<State, Message, Weight, Total>,
 
   // With this, a node's messages are folded into one, from first to last.
   combine: (fn(Message, Message) -> Message)? = none,
+
+  // A run can only be saved and loaded if its algorithm has a name.
+  name: AlgorithmName? = none,
 }
 
 // How much was done, in one round or in several. Messages that were combined are delivered as one.

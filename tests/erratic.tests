@@ -65,7 +65,11 @@ fn pick_address(edit rng: random.Rng, setup: Setup) -> Int {
 }
 
 pub fn algorithm(setup: Setup) -> Algorithm<Int, Int, Int, Digest> {
-  Algorithm { step: step(_, _, setup), combine: if setup.combines { mix } else { none } }
+  Algorithm {
+    step: step(_, _, setup),
+    combine: if setup.combines { mix } else { none },
+    name: "erratic {setup}",
+  }
 }
 
 // The run starts on a ring, with each node's number as its state.

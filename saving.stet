@@ -1,0 +1,46 @@
+// Saves a run as bytes, and loads it again.
+
+part of thinknode
+
+// `too_deep` only happens with a type that contains itself.
+pub type SaveError = unnamed | too_deep
+
+SaveError is Shown {
+  fn text(self) -> Text {
+    match self {
+      :unnamed => "a run can't be saved unless its algorithm has a name"
+      :too_deep => "the run has a value that's nested too deeply to be loaded again"
+    }
+  }
+}
+
+pub type LoadError = unnamed | damaged
+
+LoadError is Shown {
+  fn text(self) -> Text {
+    match self {
+      :unnamed => "a run can't be loaded unless its algorithm has a name"
+      :damaged => "the bytes are damaged, or aren't a saved run"
+    }
+  }
+}
+
+// Returns bytes that `Run.load` can carry on from.
+pub fn Run.save<State: Bytes<Anywhere>, Message: Bytes<Anywhere>, Weight: Bytes<Anywhere>, Total: Bytes<Anywhere>>(
+  self,
+) -> List<u8> fails SaveError {
+  if @algorithm.name is none { fail :unnamed }
+  var saved = List<u8>()
+  bytes.encode_deep_to(@checkpoint, edit saved) catch _ { fail :too_deep }
+  saved
+}
+
+// Carries on from the bytes that `save` returned.
+pub fn Run.load<State: Bytes<Anywhere>, Message: Bytes<Anywhere>, Weight: Bytes<Anywhere>, Total: Bytes<Anywhere>>(
+  saved: [u8],
+  take algorithm: Algorithm<State, Message, Weight, Total>,
+) -> Run<State, Message, Weight, Total> fails LoadError {
+  if algorithm.name is none { fail :unnamed }
+  checkpoint = bytes.try_decode<Checkpoint<State, Message, Weight, Total>>(saved) else fail :damaged
+  Run.resume(checkpoint, algorithm)
+}

@@ -1,0 +1,98 @@
+import bytes { Bytes }
+import thinknode { Algorithm, AlgorithmName, Node, Outcome, Run }
+import thinknode/graphs { Graph }
+import thinknode/hops
+import ./erratic { Setup }
+
+fn path() -> Graph {
+  graphs.from_pairs(6, List.filled_by(5, node => (node, node + 1)))
+}
+
+test "a hop count that's saved and loaded around every round ends as it should" {
+  var run = Run.load(hops.start(path(), 0).save(), hops.algorithm<()>())
+  while not run.is_finished() {
+    run.advance()
+    run = Run.load(run.save(), hops.algorithm())
+  }
+
+  report = run.finish()
+  expect report.states == [0, 1, 2, 3, 4, 5] and report.rounds.size == 6
+  expect report.activity().steps == 11 and report.activity().messages_sent == 5
+}
+
+// Saves the run before its first round and after each one, even one that fails.
+fn expect_saving_is_harmless(setup: Setup) {
+  expected = erratic.ending_of(erratic.start(setup))
+  var run = Run.load(erratic.start(setup).save(), erratic.algorithm(setup)), has_failed = false
+  while not run.is_finished() and not has_failed {
+    run.advance() catch problem {
+      expect expected == :failed(problem)
+      has_failed = true
+    }
+
+    run = Run.load(run.save(), erratic.algorithm(setup))
+  }
+
+  expect erratic.ending_of(run) == expected
+}
+
+test "saving and loading change neither the report nor the failure" (setup: Setup) {
+  expect_saving_is_harmless(setup)
+}
+
+test "saving and loading change neither in long runs" {
+  expect_saving_is_harmless(erratic.each_long_setup())
+}
+
+// This is README.md's first algorithm.
+fn spread_highest(node: Node<Int>, inbox: [Int]) -> Outcome<Int, Int> {
+  highest = max(node.state, inbox.max() else node.state)
+  is_news = node.round == 0 or highest > node.state
+  Outcome { state: highest, messages: if is_news { node.to_neighbors(highest) } else { [] } }
+}
+
+fn higher(a: Int, b: Int) -> Int { max(a, b) }
+
+fn highest_named(name: AlgorithmName?) -> Algorithm<Int, Int> {
+  Algorithm { step: spread_highest, combine: higher, name }
+}
+
+fn paused_highest(name: AlgorithmName?) -> Run<Int, Int> {
+  graph = graphs.from_pairs(4, [(0, 1), (1, 2)])
+  var run = Run.new(graph, highest_named(name), node => [9, 1, 2, 3][node])
+  run.advance(2)
+  run
+}
+
+test "a run is loaded under the name that it was saved with" {
+  report = Run.load(paused_highest("highest 1").save(), highest_named("highest 1")).finish()
+  expect report.states == [9, 9, 9, 3] and report.activity().steps == 7
+}
+
+test "an algorithm with no name runs, but is neither saved nor loaded" {
+  report = paused_highest(none).finish()
+  expect report.states == [9, 9, 9, 3] and report.activity().steps == 7
+  expect paused_highest(none).save() fails :unnamed
+  expect Run.load(paused_highest("highest 1").save(), highest_named(none)) fails :unnamed
+}
+
+expect AlgorithmName.of("") is none and AlgorithmName.of(" ") is not none
+
+data Nest is Bytes { inner: List<Nest> = [] }
+
+fn nest_deeper(node: Node<Nest>, _inbox: [Int]) -> Outcome<Nest, Int> {
+  Outcome { state: Nest { inner: [node.state] }, stays_awake: true }
+}
+
+test "a state that contains itself is saved, unless it's too deep to load" {
+  algorithm = Algorithm { step: nest_deeper, name: "nest 1" }
+  var run = Run.new(Graph<()>.new(1), algorithm, _ => Nest {})
+  for _ in 0..300 {
+    saved = run.save() catch _ { break }
+    expect Run.load(saved, algorithm).states() == run.states()
+    run.advance()
+  }
+
+  expect run.rounds().size > 50
+  expect run.save() fails :too_deep
+}
