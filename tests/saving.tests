@@ -96,3 +96,30 @@ test "a state that contains itself is saved, unless it's too deep to load" {
   expect run.rounds().size > 50
   expect run.save() fails :too_deep
 }
+
+fn saved_hops() -> List<u8> {
+  var run = hops.start(path(), 0)
+  run.advance(2)
+  run.save()
+}
+
+fn with_bit_flipped(saved: [u8], bit: Int) -> List<u8> {
+  var changed = copy saved
+  changed[bit / 8] ^= 1 << (bit % 8)
+  changed
+}
+
+test "a save with any one bit changed is refused as damaged" {
+  saved = saved_hops()
+  for bit in 0..8 * saved.size {
+    expect Run.load(with_bit_flipped(saved, bit), hops.algorithm<()>()) fails :damaged
+  }
+}
+
+test "a save that's cut short or added to is refused as damaged" {
+  saved = saved_hops()
+  algorithm = hops.algorithm<()>()
+  for size in 0..saved.size { expect Run.load(saved[..size], algorithm) fails :damaged }
+  expect Run.load(saved + [0], algorithm) fails :damaged
+  expect Run.load(saved + saved, algorithm) fails :damaged
+}
