@@ -6,11 +6,13 @@
 
 part proofs/proved
 
-import bytes
+import bytes { Bytes }
 import ./components
 import ./graphs { Edge, Graph, UnknownNode }
 import ./hops
-import ./thinknode { Algorithm, BadAddress, Checkpoint, Node, Outcome, Report, Run }
+import ./thinknode {
+  Algorithm, BadAddress, Checkpoint, LoadError, Node, Outcome, Report, Run, SaveError,
+}
 import ./totals { Summable }
 
 pub type AnyRun = Run<Int, Int, Int, AnyTotal>
@@ -26,7 +28,7 @@ fn operate(earlier: Int, later: Int, operation: Operation) -> Int {
 }
 
 // With a plain Int as the total, a proof wouldn't notice contributions being added out of order.
-pub data AnyTotal { value: Int, addition: Operation }
+pub data AnyTotal is Bytes { value: Int, addition: Operation }
 
 pub AnyTotal is Summable {
   fn plus(self, other: AnyTotal) -> AnyTotal {
@@ -144,4 +146,42 @@ pub proof fn saving_changes_nothing(checkpoint: Checkpoint<Int, Int, Int, Int>) 
     bytes.try_decode<Checkpoint<Int, Int, Int, Int>>(bytes.encode(checkpoint)),
     some(checkpoint),
   )
+}
+
+// A save is loaded by its own algorithm, and gives just the run that was saved.
+pub fn loading_undoes_saving(start: AnyCheckpoint, algorithm: AnyAlgorithm) -> AnyRun?
+    fails SaveError {
+  claim if succeeds { identical(result, some(Run.resume(start, algorithm))) }
+
+  proof maps_go_by_entries()
+  saved = Run.resume(start, algorithm).save()
+  Run.load(saved, algorithm) catch _ { return none }
+}
+
+// A save with any one byte changed is refused as damaged, whichever algorithm it's loaded with.
+pub fn changed_byte_is_refused(run: AnyRun, algorithm: AnyAlgorithm, at: Size, byte: u8) -> Bool {
+  claim if algorithm.name is not none { result }
+
+  var saved = run.save() catch _ { return true }
+  if at >= saved.size or saved[at] == byte { return true }
+  saved[at] = byte
+  refusal_of(saved, algorithm) == :damaged
+}
+
+// So is one that's cut short, or has anything added to its end.
+pub fn changed_end_is_refused(run: AnyRun, algorithm: AnyAlgorithm, changed: [u8]) -> Bool {
+  claim if algorithm.name is not none { result }
+
+  saved = run.save() catch _ { return true }
+  is_cut = changed.size < saved.size and saved.starts_with(changed)
+  is_added_to = changed.size > saved.size and changed.starts_with(saved)
+  if not (is_cut or is_added_to) { return true }
+  refusal_of(changed, algorithm) == :damaged
+}
+
+fn refusal_of(saved: [u8], algorithm: AnyAlgorithm) -> LoadError? {
+  claim never panics
+
+  _ = Run.load(saved, algorithm) catch refusal { return refusal }
+  none
 }
