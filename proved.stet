@@ -8,6 +8,7 @@ part proofs/proved
 
 import bytes { Bytes }
 import ./components
+import ./envelope
 import ./graphs { Edge, Graph, UnknownNode }
 import ./hops
 import ./thinknode {
@@ -164,7 +165,9 @@ pub fn changed_byte_is_refused(run: AnyRun, algorithm: AnyAlgorithm, at: Size, b
 
   var saved = run.save() catch _ { return true }
   if at >= saved.size or saved[at] == byte { return true }
+  spec whole = saved
   saved[at] = byte
+  proof envelope.shows_change(whole, saved, at)
   refusal_of(saved, algorithm) == :damaged
 }
 

@@ -30,8 +30,9 @@ pub fn Run.save<State: Bytes<Anywhere>, Message: Bytes<Anywhere>, Weight: Bytes<
   self,
 ) -> List<u8> fails SaveError {
   if @algorithm.name is none { fail :unnamed }
-  var saved = List<u8>()
+  var saved = envelope.blank()
   bytes.encode_deep_to(@checkpoint, edit saved) catch _ { fail :too_deep }
+  envelope.seal(edit saved)
   saved
 }
 
@@ -41,6 +42,8 @@ pub fn Run.load<State: Bytes<Anywhere>, Message: Bytes<Anywhere>, Weight: Bytes<
   take algorithm: Algorithm<State, Message, Weight, Total>,
 ) -> Run<State, Message, Weight, Total> fails LoadError {
   if algorithm.name is none { fail :unnamed }
-  checkpoint = bytes.try_decode<Checkpoint<State, Message, Weight, Total>>(saved) else fail :damaged
+  contents = envelope.open(saved) else fail :damaged
+  checkpoint =
+    bytes.try_decode<Checkpoint<State, Message, Weight, Total>>(contents) else fail :damaged
   Run.resume(checkpoint, algorithm)
 }

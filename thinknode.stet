@@ -8,6 +8,7 @@ pub module
 part rounds, rules, saving, proofs/rounds, proofs/thinknode
 
 import bytes { Anywhere, Bytes }
+import ./envelope
 import ./graphs { Edge, EdgeChange, Graph, added_by, edges_after, removed_by }
 import ./mail { Mail, Outbox, inbox_from }
 import ./totals { Summable }
