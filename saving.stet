@@ -14,13 +14,17 @@ SaveError is Shown {
   }
 }
 
-pub type LoadError = unnamed | damaged
+// The name in a save, and the name of the algorithm that was given to load it.
+pub data Names { saved: Text, given: Text }
+
+pub type LoadError = unnamed | damaged | other_algorithm(Names)
 
 LoadError is Shown {
   fn text(self) -> Text {
     match self {
       :unnamed => "a run can't be loaded unless its algorithm has a name"
       :damaged => "the bytes are damaged, or aren't a saved run"
+      :other_algorithm(names) => "the run was saved by \"{names.saved}\", not by \"{names.given}\""
     }
   }
 }

@@ -1,5 +1,6 @@
 import bytes { Bytes }
-import thinknode { Algorithm, AlgorithmName, Node, Outcome, Run }
+import thinknode { Algorithm, AlgorithmName, Names, Node, Outcome, Run }
+import thinknode/components
 import thinknode/graphs { Graph }
 import thinknode/hops
 import ./erratic { Setup }
@@ -122,4 +123,36 @@ test "a save that's cut short or added to is refused as damaged" {
   for size in 0..saved.size { expect Run.load(saved[..size], algorithm) fails :damaged }
   expect Run.load(saved + [0], algorithm) fails :damaged
   expect Run.load(saved + saved, algorithm) fails :damaged
+}
+
+fn saved_components() -> List<u8> {
+  var run = components.start(path())
+  run.advance(2)
+  expect run.states() == [0, 0, 1, 2, 3, 4]
+  run.save()
+}
+
+test "another algorithm's save is refused with both names, and its own carries on" {
+  saved = saved_components()
+  expect Run.load(saved, highest_named("highest 1")) fails :other_algorithm(Names {
+    saved: "thinknode/components 1",
+    given: "highest 1",
+  })
+
+  report = Run.load(saved, components.algorithm<()>()).finish()
+  expect report.states == [0, 0, 0, 0, 0, 0] and report.rounds.size == 7
+}
+
+test "a save that's both damaged and another algorithm's is refused as damaged" {
+  saved = saved_components()
+  for bit in 0..8 * saved.size {
+    expect Run.load(with_bit_flipped(saved, bit), highest_named("highest 1")) fails :damaged
+  }
+}
+
+test "the same step under a name that's nearly the same is another algorithm" {
+  given = each("highest 2", "Highest 1", "highest 1 ", "highest", "highest 10")
+  expect Run.load(paused_highest("highest 1").save(), highest_named(given)) fails refusal
+    and refusal == :other_algorithm(Names { saved: "highest 1", given })
+    and "{refusal}" == "the run was saved by \"highest 1\", not by \"{given}\""
 }
