@@ -12,7 +12,7 @@ import ./envelope
 import ./graphs { Edge, Graph, UnknownNode }
 import ./hops
 import ./thinknode {
-  Algorithm, BadAddress, Checkpoint, LoadError, Node, Outcome, Report, Run, SaveError,
+  Algorithm, BadAddress, Checkpoint, LoadError, Names, Node, Outcome, Report, Run, SaveError,
 }
 import ./totals { Summable }
 
@@ -157,6 +157,21 @@ pub fn loading_undoes_saving(start: AnyCheckpoint, algorithm: AnyAlgorithm) -> A
   proof maps_go_by_entries()
   saved = Run.resume(start, algorithm).save()
   Run.load(saved, algorithm) catch _ { return none }
+}
+
+// A whole save is loaded by an algorithm of exactly the same name, and by no other.
+pub fn only_its_own_name_loads(
+  start: AnyCheckpoint,
+  saver: AnyAlgorithm,
+  loader: AnyAlgorithm,
+) -> LoadError? fails SaveError {
+  claim if saver.name is none { fails :unnamed }
+  claim if succeeds and loader.name is none { result == :unnamed }
+  claim if succeeds and saver.name is some(saved) and loader.name is some(given) {
+    if saved == given { result is none } else { result == :other_algorithm(Names { saved, given }) }
+  }
+
+  refusal_of(Run.resume(start, saver).save(), loader)
 }
 
 // A save with any one byte changed is refused as damaged, whichever algorithm it's loaded with.
