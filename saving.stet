@@ -1,4 +1,5 @@
-// Saves a run as bytes, and loads it again.
+// Saves a run as bytes, and loads it again. A save is an envelope that holds the algorithm's name,
+// and then the checkpoint.
 
 part of thinknode
 
@@ -17,7 +18,7 @@ SaveError is Shown {
 // The name in a save, and the name of the algorithm that was given to load it.
 pub data Names { saved: Text, given: Text }
 
-pub type LoadError = unnamed | damaged | other_algorithm(Names)
+pub type LoadError = unnamed | damaged | other_algorithm(Names) | other_types
 
 LoadError is Shown {
   fn text(self) -> Text {
@@ -25,6 +26,7 @@ LoadError is Shown {
       :unnamed => "a run can't be loaded unless its algorithm has a name"
       :damaged => "the bytes are damaged, or aren't a saved run"
       :other_algorithm(names) => "the run was saved by \"{names.saved}\", not by \"{names.given}\""
+      :other_types => "the saved run can't be read as the algorithm's types"
     }
   }
 }
@@ -33,21 +35,28 @@ LoadError is Shown {
 pub fn Run.save<State: Bytes<Anywhere>, Message: Bytes<Anywhere>, Weight: Bytes<Anywhere>, Total: Bytes<Anywhere>>(
   self,
 ) -> List<u8> fails SaveError {
-  if @algorithm.name is none { fail :unnamed }
+  name = @algorithm.name else fail :unnamed
   var saved = envelope.blank()
+  bytes.encode_to<Text>(name, edit saved)
   bytes.encode_deep_to(@checkpoint, edit saved) catch _ { fail :too_deep }
   envelope.seal(edit saved)
   saved
 }
 
-// Carries on from the bytes that `save` returned.
+// Carries on from the bytes that `save` returned, if they're whole and have this algorithm's name.
 pub fn Run.load<State: Bytes<Anywhere>, Message: Bytes<Anywhere>, Weight: Bytes<Anywhere>, Total: Bytes<Anywhere>>(
   saved: [u8],
   take algorithm: Algorithm<State, Message, Weight, Total>,
 ) -> Run<State, Message, Weight, Total> fails LoadError {
-  if algorithm.name is none { fail :unnamed }
+  given = algorithm.name else fail :unnamed
   contents = envelope.open(saved) else fail :damaged
-  checkpoint =
-    bytes.try_decode<Checkpoint<State, Message, Weight, Total>>(contents) else fail :damaged
+
+  var at = 0
+  name = bytes.try_decode_at<Text>(contents, edit at) else fail :damaged
+  if name != given { fail :other_algorithm(Names { saved: name, given }) }
+
+  checkpoint = bytes.try_decode<Checkpoint<State, Message, Weight, Total>>(contents[at..])
+    else fail :other_types
+
   Run.resume(checkpoint, algorithm)
 }

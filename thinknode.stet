@@ -67,7 +67,8 @@ pub data Algorithm<State, Message, Weight = (), Total = ()> {
   // With this, a node's messages are folded into one, from first to last.
   combine: (fn(Message, Message) -> Message)? = none,
 
-  // A run can only be saved and loaded if its algorithm has a name.
+  // A run can only be saved and loaded if its algorithm has a name. That's all that a save knows it
+  // by, so put any version or setting in it.
   name: AlgorithmName? = none,
 }
 
@@ -118,8 +119,8 @@ BadAddress is Shown {
   }
 }
 
-// All that a paused run holds, apart from its algorithm. It can be saved as bytes, and one that
-// breaks the claims below is refused when it's read.
+// All that a paused run holds, apart from its algorithm. One that's read from bytes is refused if
+// it breaks the claims below, but only `Run.load` notices other damage.
 pub type Checkpoint<State: Owned + Copy, Message: Owned + Copy, Weight: Owned + Copy = (), Total: Summable = ()> {
   graph: Graph<Weight>,
   states: List<State>,
@@ -158,7 +159,8 @@ pub fn Run.new(
   Run.resume(Checkpoint { graph, states, awake, mail: Mail.empty(), rounds: [] }, algorithm)
 }
 
-// Carries on from a checkpoint. Nothing checks that the algorithm is the one that led to it.
+// Carries on from a checkpoint. Nothing checks that the algorithm is the one that led to it, as
+// `Run.load` does.
 pub fn Run.resume(
   take checkpoint: Checkpoint<State, Message, Weight, Total>,
   take algorithm: Algorithm<State, Message, Weight, Total>,

@@ -156,3 +156,8 @@ test "the same step under a name that's nearly the same is another algorithm" {
     and refusal == :other_algorithm(Names { saved: "highest 1", given })
     and "{refusal}" == "the run was saved by \"highest 1\", not by \"{given}\""
 }
+
+test "a whole save with the right name is refused if it can't be read as the algorithm's types" {
+  expect Run.load(saved_hops(), highest_named(hops.algorithm<()>().name)) fails :other_types
+  expect Run.load(saved_hops(), hops.algorithm<F64>()) fails :other_types
+}
