@@ -70,13 +70,46 @@ Every node takes a step in round 0. Nothing that a step does is seen until the n
 | `is_finished()` | Says whether every node sleeps and no message is pending. |
 | `finish()` | Plays to the end, and returns a Report of the `states`, `graph` and `rounds`. If your algorithm may never settle, call `advance(limit)` and check `is_finished()` first. |
 | `states()`, `graph()`, `rounds()`, `awake_nodes()`, `inbox(node)` | Look inside a paused run. |
+| `save()`, `Run.load(saved, algorithm)` | Turn a run into bytes, and back (see Saving). |
 | `Run.resume(checkpoint, algorithm)` | Carries on from a `run.checkpoint`. Pass the algorithm that it came from. |
 
 Each of the `rounds` has its `total` and its `activity`: the steps taken, messages sent and delivered, and edges added and removed. `report.activity()` adds them up.
 
 If a step names a node that doesn't exist, the call fails with a `BadAddress`, and that whole round is left unplayed. An `advance` of several rounds keeps those before it.
 
-To pause for longer than the program runs, save `bytes.encode(run.checkpoint)`, and read it back with `bytes.try_decode<Checkpoint<State, Message, Weight, Total>>(saved)`. Your own types then need to be `Bytes`.
+## Saving
+To pause for longer than the program runs, give the algorithm a `name`, which is any text but the empty one. The examples have their own. Your own types need to be `Bytes`, with no field skipped.
+
+```stet
+algorithm = Algorithm { step: spread_highest, combine: higher, name: "highest 1" }
+var run = Run.new(graph, algorithm, node => scores[node])
+run.advance(2)
+saved = run.save()  // A List<u8>, to keep wherever you like.
+
+loaded = Run.load(saved, algorithm) catch refusal {
+  Log.line("can't carry on: {refusal}")
+  return
+}
+
+Console.print("{loaded.finish().states}")  // [9, 9, 9, 3]
+```
+
+`Run.load` fails with the first `LoadError` that applies:
+
+| Case | Why |
+|-|-|
+| `:unnamed` | The algorithm has no name. |
+| `:damaged` | The bytes were changed, cut short or added to, or never came from `save`. |
+| `:other_algorithm(names)` | The save is whole, but `names.saved` isn't exactly `names.given`. |
+| `:other_types` | The save is whole and has the right name, but can't be read as the algorithm's types. |
+
+`save` fails with a `SaveError`: `:unnamed`, or `:too_deep` if a type that contains itself is nested more deeply than Stet's `bytes` can read.
+
+There are two limits:
+- **The name is all that identifies an algorithm,** so put any version or setting in it, as in `name: "rank 2, damping {damping}"`. A different step under the same name gives wrong answers with no warning.
+- **The check on damage is for accidents, and not for forgery.** It's a size and a 64-bit checksum, which anyone can work out for bytes of their own.
+
+A checkpoint that was saved as `bytes.encode(run.checkpoint)` still opens with `bytes.try_decode<Checkpoint<State, Message, Weight, Total>>(saved)`, for `Run.resume`. That way has neither check, and `Run.load` refuses its bytes as damaged.
 
 ## Speed
 A run uses one core. A round's cost depends on its steps and messages, and not on the nodes that sleep, though removing edges takes a pass over that node's edges. With a million nodes, labeling a random graph of three million edges took about 6 s, labeling a grid took 4 s, and counting hops along a path, in a million rounds, took 0.1 s.
@@ -102,13 +135,19 @@ A round copies neither the algorithm's settings nor the total that its steps are
 - However a run is paused and resumed from its checkpoint, it ends as it does without pauses: with the same report, or with the same bad address. An `advance` only fails with that address, and trying again doesn't change the ending. This takes both runs to come to an end.
 - A checkpoint whose states, messages, weights and totals are Ints is read back from bytes just as it was.
 
+**A save** (proved.stet)
+- Loading what `save` returned, with the same algorithm, gives exactly the run that was saved.
+- A save with any one byte changed, or that's cut short or added to, is refused as damaged by every algorithm that has a name.
+- A whole save is refused under any other name, and the failure gives both names. An algorithm with no name is refused by both calls.
+- Loading never panics, whatever the bytes.
+
 **A graph.** `new`, `from_pairs`, `add_node`, `add_edge` and `both_ways` make exactly the nodes and edges that they should, and fail only when an edge's end doesn't exist. `to_neighbors` addresses one copy of the message along each edge.
 
 **Where the proofs stop**
 - They're checked for the package's own algorithms, and for stand-ins over Ints (proved.stet). Those look up their answers in arbitrary tables: the step by all that it's shown, and the combiner, the total's `plus` and the initial states by their arguments. They aren't repeated for your types or functions.
-- They're about calls that return or fail. They don't say that a run ends or never panics, and say nothing of a round in which a step panics.
-- A run has to be resumed with the algorithm that it came from, and nothing checks that. Another one of the same types gives wrong answers with no warning.
+- They're about calls that return or fail. They don't say that a run ends or that its rounds never panic, and say nothing of a round in which a step panics.
+- `Run.resume` has to be given the algorithm that its checkpoint came from, and doesn't check that. `Run.load` checks only the name.
 
-**Only tested:** the answers of the two examples, which are compared with Stet's graph library; the `plus` of Int and F64; saving other types; and refusing a checkpoint that's cut short. A plain model of the spec also checks whole runs, including those that fail, and a script checks graphs of a million nodes. Nothing about speed is proved, but tests check that a large setting, total, weight or sleeping state doesn't slow a round.
+**Only tested:** the answers of the two examples, which are compared with Stet's graph library; the `plus` of Int and F64; that `save` accepts a named algorithm's run; saving and loading types other than the stand-ins'; refusing a save of other types; and refusing a bare checkpoint that's cut short. A plain model of the spec also checks whole runs, including those that fail, and a script checks graphs of a million nodes. Nothing about speed is proved, but tests check that a large setting, total, weight or sleeping state doesn't slow a round.
 
-**Checked at run time:** a checkpoint is refused when it's read if it names a node that its graph doesn't have, has the wrong number of states, or has its mail or its awake nodes out of order. Other damage isn't noticed, such as a changed state, message, edge, total or count, so keep a checksum with it if your storage can change bytes. An Int total panics if it overflows, even partway through a sum that would fit. So does `edges_from` for a node that doesn't exist. The examples would panic on a bad address, though each one's step is proved to name only its node's neighbors.
+**Checked at run time:** a change to several bytes of a save is left to its checksum, which misses about one in 2^64. A bare checkpoint is refused when it's read if it names a node that its graph doesn't have, has the wrong number of states, or has its mail or its awake nodes out of order. Other damage to one isn't noticed. A name that turns out to be empty panics, so use `AlgorithmName.of(text)`, which gives none, for text from outside. An Int total panics if it overflows, even partway through a sum that would fit. So does `edges_from` for a node that doesn't exist. The examples would panic on a bad address, though each one's step is proved to name only its node's neighbors.

@@ -91,6 +91,11 @@ fn save_busy_run() {
     resumed = Run.resume(checkpoint, components.algorithm())
     resumed.graph() == run.graph() and resumed.inbox(node_count - 1) == [0]
   })
+
+  timed("saving a run and loading it", () => {
+    loaded = Run.load(run.save(), components.algorithm<()>()) catch _ { return false }
+    loaded.graph() == run.graph() and loaded.inbox(node_count - 1) == [0]
+  })
 }
 
 fn main() {

@@ -68,6 +68,17 @@ test "a bare checkpoint isn't loaded as a save" {
   expect Run.load(old_checkpoint, hops.algorithm<()>()) fails :damaged
 }
 
+// Users keep their saves, so a later version has to go on loading these bytes.
+test "a save is a header, a name and a checkpoint" {
+  var saved = copy "thinkno1".bytes
+  saved.put_le64(154)
+  saved.put_le64(0x7486_da54_264d_ffdb)
+  saved.push(0x50)
+  saved.extend("thinknode/hops 1")
+  saved.extend(old_checkpoint)
+  expect Run.load(saved, hops.algorithm<()>()).finish().states == [0, 1, 2, 3, 4, 5]
+}
+
 // These are written as a checkpoint is, but can hold anything.
 data ForgedGraph { outgoing: List<List<Edge>> }
 data ForgedMail { recipients: List<Int>, messages: List<Int> }
