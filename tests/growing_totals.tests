@@ -36,3 +36,39 @@ test "the sizes of many groups are added up quickly" {
   sizes = total_of(node => Histogram { counts: Map.of_pairs([(node / 4, 1)]) })
   expect sizes.counts.size == 100_000 and sizes.counts.all((_, count) => count == 4)
 }
+
+// A total with each kind of part that can grow, one of them inside another.
+data Findings {
+  list: List<Int> = [],
+  text: Text = "",
+  set: Set<Int> = Set(),
+  lists: Map<Int, List<Int>> = Map(),
+}
+
+Findings is Summable {
+  fn plus(self, other: Findings) -> Findings {
+    var sum = copy self
+    sum.list.extend(other.list)
+    sum.text.add(other.text)
+    sum.set.add_all(other.set)
+    for key, list in other.lists { sum.lists.get_or_insert(key, []).extend(list) }
+    sum
+  }
+}
+
+type Part = list | text | set | lists
+
+fn Part.holding(self, nodes: [Int]) -> Findings {
+  match self {
+    :list => Findings { list: nodes }
+    :text => Findings { text: nodes.map(node => "node {node}\n").join("") }
+    :set => Findings { set: Set.of(nodes) }
+    :lists => Findings { lists: nodes.group_by(node => node % 3) }
+  }
+}
+
+test "a total that grows is added up quickly and in order, whatever it's made of" {
+  part = each(Part.all)
+  all_nodes = List<Int>.filled_by(node_count, node => node)
+  expect total_of(node => part.holding([node])) == part.holding(all_nodes)
+}
