@@ -2,7 +2,6 @@
 
 ## Open questions about the spec
 - **Should `components.start` be as quick as `components.label`?** Here its states are the labels, so it takes 150 s on a grid of a million nodes that `label` does in 4 s. To be as quick, its callers would have to turn its states into labels with a second call.
-- **Should a total's `plus` change its value in place?** Here it returns a new one, so a histogram of 40,000 keys takes 1 s to add up, and four times as long for twice as many. Changing that would change every user's functions.
 
 ## Rules that must always hold
 1. A message arrives exactly once, at the node it was sent to, in the round after it was sent. If it's combined, it counts exactly once in the combined message.
@@ -11,7 +10,7 @@
 4. A run is finished exactly when every node sleeps and no message is pending.
 5. Pausing and resuming, or saving and loading, never changes the result, whether that's a report or a bad address.
 6. No step sees anything that was done in its own round, and a round happens completely or not at all.
-7. A round doesn't pay for what its steps leave alone: sleeping nodes, settings, weights or the size of the last total.
+7. A round doesn't pay for what its steps leave alone: sleeping nodes, settings, weights or the size of the last total. Adding a contribution doesn't copy the sum so far.
 8. `Run.load` never gives a run from a save with a changed byte, a missing or added end, or another algorithm's name, and never panics on one.
 
 ## Other rules

@@ -60,7 +60,21 @@ Every node takes a step in round 0. Nothing that a step does is seen until the n
 
 - **Inboxes** are in order of the sender's number, and then as sent. If you need the sender, put it in the message.
 - **With `combine`,** a node's messages are folded into one, from first to last.
-- **A total** can be an Int or an F64, which is summed in order of node. For several totals, or a largest value, make a record `totals.Summable` by giving it a `plus`.
+- **A total** can be an Int or an F64, which is summed in order of node. For several totals, or a largest value, make a record `totals.Summable` by giving it an `add`, which adds a later contribution to it in place.
+
+```stet
+import me/thinknode/totals { Summable }
+
+data Histogram { counts: Map<Int, Int> }
+
+Histogram is Summable {
+  fn add(edit self, other: Histogram) {
+    for group, count in other.counts { @counts.get_or_insert(group, 0) += count }
+  }
+}
+```
+
+If your total still has a `plus(self, other)`, rewrite it as `add(edit self, other)`, and have it change `self` to what it returned. Its totals stay the same. If you had run `stet accept` on a checkpoint in the days of `plus`, Stet will say that it can't compare the saved types. Their bytes haven't changed, so run the `stet accept … saved:same` that it suggests.
 
 ## Runs
 | Call | What it does |
@@ -114,7 +128,7 @@ A checkpoint that was saved as `bytes.encode(run.checkpoint)` still opens with `
 ## Speed
 A run uses one core. A round's cost depends on its steps and messages, and not on the nodes that sleep, though removing edges takes a pass over that node's edges. With a million nodes, labeling a random graph of three million edges took about 6 s, labeling a grid took 4 s, and counting hops along a path, in a million rounds, took 0.1 s.
 
-A round copies neither the algorithm's settings nor the total that its steps are shown. But a step returns a whole new state, and `plus` and `combine` each return a new value. So a large state is copied at each of its node's steps, and a total or a combined message that grows, such as a histogram, may be copied for each thing that's added to it.
+A round copies neither the algorithm's settings nor the total that its steps are shown. A total is added up in place, so its time grows in step with its contributions. But a step returns a whole new state, and `combine` returns a new message. So a large state is copied at each of its node's steps, and a combined message that grows may be copied for each thing that's added to it.
 
 `components.label` shuffles the nodes' numbers for its run, so that an orderly numbering doesn't slow it down. `components.start` can't, since its states are the labels. On a long path or a grid that's numbered in order, most of its nodes change their label in every round, so a path of 20,000 nodes or a grid of 500 by 500 takes it about 13 s.
 
@@ -123,7 +137,7 @@ A round copies neither the algorithm's settings nor the total that its steps are
 - Each inbox has exactly the messages that the round sent to that node, once each, by sender and then as sent. With a combiner, it has their fold.
 - A node that's awake or has mail gets the state and the sleep that its step asks for, given its inbox and the run as it was before the round. Any other node keeps its state and stays asleep.
 - A node's edges are what its step's changes make of them, taken one at a time. No other edge changes.
-- The round's total is its contributions, added by the total's `plus` in order of node, or none if there aren't any. That's what the next round's steps see.
+- The round's total is its contributions, added by the total's `add` in order of node, or none if there aren't any. That's what the next round's steps see.
 - Its activity counts exactly the steps taken, the messages sent and delivered, and the edges added and removed. Earlier rounds' records don't change, and `report.activity()` is the sum of them all.
 - The counts balance. Every pending message is counted as delivered, without a combiner as many are left pending as were sent, and the number of edges changes by those added less those removed.
 - It fails exactly when a message or an edge change names a node that doesn't exist. It then names the first such address, and changes nothing.
@@ -144,10 +158,10 @@ A round copies neither the algorithm's settings nor the total that its steps are
 **A graph.** `new`, `from_pairs`, `add_node`, `add_edge` and `both_ways` make exactly the nodes and edges that they should, and fail only when an edge's end doesn't exist. `to_neighbors` addresses one copy of the message along each edge.
 
 **Where the proofs stop**
-- They're checked for the package's own algorithms, and for stand-ins over Ints (proved.stet). Those look up their answers in arbitrary tables: the step by all that it's shown, and the combiner, the total's `plus` and the initial states by their arguments. They aren't repeated for your types or functions.
+- They're checked for the package's own algorithms, and for stand-ins over Ints (proved.stet). Those look up their answers in arbitrary tables: the step by all that it's shown, and the combiner, the total's `add` and the initial states by their arguments. They aren't repeated for your types or functions.
 - They're about calls that return or fail. They don't say that a run ends or that its rounds never panic, and say nothing of a round in which a step panics.
 - `Run.resume` has to be given the algorithm that its checkpoint came from, and doesn't check that. `Run.load` checks only the name.
 
-**Only tested:** the answers of the two examples, which are compared with Stet's graph library; the `plus` of Int and F64; that `save` accepts a named algorithm's run; saving and loading types other than the stand-ins'; refusing a save of other types; and refusing a bare checkpoint that's cut short. A plain model of the spec also checks whole runs, including those that fail, and a script checks graphs of a million nodes. Nothing about speed is proved, but tests check that a large setting, total, weight or sleeping state doesn't slow a round.
+**Only tested:** the answers of the two examples, which are compared with Stet's graph library; the `add` of Int and F64; that `save` accepts a named algorithm's run; saving and loading types other than the stand-ins'; refusing a save of other types; and refusing a bare checkpoint that's cut short. A plain model of the spec also checks whole runs, including those that fail, and a script checks graphs of a million nodes. Nothing about speed is proved, but tests check that a large setting, total, weight or sleeping state doesn't slow a round, and that a total that grows is added up quickly.
 
 **Checked at run time:** a change to several bytes of a save is left to its checksum, which misses about one in 2^64. A bare checkpoint is refused when it's read if it names a node that its graph doesn't have, has the wrong number of states, or has its mail or its awake nodes out of order. Other damage to one isn't noticed. A name that turns out to be empty panics, so use `AlgorithmName.of(text)`, which gives none, for text from outside. An Int total panics if it overflows, even partway through a sum that would fit. So does `edges_from` for a node that doesn't exist. The examples would panic on a bad address, though each one's step is proved to name only its node's neighbors.

@@ -32,9 +32,7 @@ fn operate(earlier: Int, later: Int, operation: Operation) -> Int {
 pub data AnyTotal is Bytes { value: Int, addition: Operation }
 
 pub AnyTotal is Summable {
-  fn plus(self, other: AnyTotal) -> AnyTotal {
-    AnyTotal { ..self, value: operate(@value, other.value, @addition) }
-  }
+  fn add(edit self, other: AnyTotal) { @value = operate(@value, other.value, @addition) }
 }
 
 // All that a step is shown.

@@ -200,7 +200,7 @@ fn Changes.add(edit self, id: Int, take outcome: Outcome<State, Message, Weight,
   if stays_awake { @awake.push(id) }
   @outbox.post_all(messages)
   if contribution is some(amount) {
-    @total = if @total is some(sum) { sum.plus(amount) } else { amount }
+    if edit @total is some(sum) { sum.add(amount) } else { @total = amount }
   }
 }
 

@@ -79,7 +79,11 @@ spec fn Checkpoint.total_from(
 }
 
 // This is optional for the same reason as `outcome_of`.
-fn sum_of<Total: Summable>(earlier: Total, later: Total) -> Total? { earlier.plus(later) }
+fn sum_of<Total: Summable>(earlier: Total, later: Total) -> Total? {
+  var sum = copy earlier
+  sum.add(later)
+  sum
+}
 
 // These count the messages that the nodes' steps send, and the edges that they add and remove.
 spec fn Checkpoint.count_sent(

@@ -1,3 +1,5 @@
+import sim
+import tasks
 import ./graphs
 
 fn unconnected(node_count: Size) -> Graph { Graph.new(node_count) }
@@ -213,6 +215,16 @@ test "contributions are added in order of node, and wake nobody" {
   amounts = [1e20, -1e20, 1.0]
   run = Run.new(unconnected(3), Algorithm { step: contribute_state }, node => amounts[node])
   expect run.finish().rounds.map(round => round.total) == [1.0]
+}
+
+fn contribute_most(_node: Node<Int, (), Int>, _inbox: [Int]) -> Outcome<Int, Int, (), Int> {
+  Outcome { state: 0, contribution: Int.max_value() }
+}
+
+test "an Int total that overflows panics" {
+  sim.allow_panics(1)
+  run = Run.new(unconnected(2), Algorithm { step: contribute_most }, _ => 0)
+  expect tasks.isolated(() => run.finish()) fails tasks.StopReport { .. }
 }
 
 test "a run that's resumed from a checkpoint still has its pending mail" {

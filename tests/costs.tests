@@ -36,7 +36,7 @@ type Place = step_setting | combiner_setting | total | sleeping_state | weight
 data Load { items: List<Int> = [] }
 
 Load is Summable {
-  fn plus(self, other: Load) -> Load { Load { items: @items + other.items } }
+  fn add(edit self, other: Load) { @items.extend(other.items) }
 }
 
 // The path has one more node beside it, which sleeps from round 1 on.

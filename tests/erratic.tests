@@ -13,7 +13,7 @@ pub fn mix(a: Int, b: Int) -> Int { (a * a + 31 * b + 7) % 1_000_003 }
 pub data Digest is Bytes { value: Int }
 
 pub Digest is Summable {
-  fn plus(self, other: Digest) -> Digest { Digest { value: mix(@value, other.value) } }
+  fn add(edit self, other: Digest) { @value = mix(@value, other.value) }
 }
 
 pub type ErraticRun = Run<Int, Int, Int, Digest>

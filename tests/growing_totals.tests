@@ -25,10 +25,8 @@ fn total_of<Total: Summable>(contribution: fn(Int) -> Total) -> Total {
 data Histogram { counts: Map<Int, Int> }
 
 Histogram is Summable {
-  fn plus(self, other: Histogram) -> Histogram {
-    var counts = copy @counts
-    for group, count in other.counts { counts.get_or_insert(group, 0) += count }
-    Histogram { counts }
+  fn add(edit self, other: Histogram) {
+    for group, count in other.counts { @counts.get_or_insert(group, 0) += count }
   }
 }
 
@@ -46,13 +44,11 @@ data Findings {
 }
 
 Findings is Summable {
-  fn plus(self, other: Findings) -> Findings {
-    var sum = copy self
-    sum.list.extend(other.list)
-    sum.text.add(other.text)
-    sum.set.add_all(other.set)
-    for key, list in other.lists { sum.lists.get_or_insert(key, []).extend(list) }
-    sum
+  fn add(edit self, other: Findings) {
+    @list.extend(other.list)
+    @text.add(other.text)
+    @set.add_all(other.set)
+    for key, list in other.lists { @lists.get_or_insert(key, []).extend(list) }
   }
 }
 
