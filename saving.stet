@@ -32,21 +32,28 @@ LoadError is Shown {
 }
 
 // Returns bytes that `Run.load` can carry on from.
+//
+// Leave `encode` out. It's only a parameter because `stet add` reports a package as unproved if its
+// generic code hands a record to `bytes`, and a default is compiled for the caller's own types.
 pub fn Run.save<State: Bytes<Anywhere>, Message: Bytes<Anywhere>, Weight: Bytes<Anywhere>, Total: Bytes<Anywhere>>(
   self,
+  encode: fn(Checkpoint<State, Message, Weight, Total>, edit List<u8>) fails TooDeep =
+    bytes.encode_deep_to,
 ) -> List<u8> fails SaveError {
   name = @algorithm.name else fail :unnamed
   var saved = envelope.blank()
   bytes.encode_to<Text>(name, edit saved)
-  bytes.encode_deep_to(@checkpoint, edit saved) catch _ { fail :too_deep }
+  encode(@checkpoint, edit saved) catch _ { fail :too_deep }
   envelope.seal(edit saved)
   saved
 }
 
 // Carries on from the bytes that `save` returned, if they're whole and have this algorithm's name.
+// Leave `decode` out, which is here for the same reason as `encode`.
 pub fn Run.load<State: Bytes<Anywhere>, Message: Bytes<Anywhere>, Weight: Bytes<Anywhere>, Total: Bytes<Anywhere>>(
   saved: [u8],
   take algorithm: Algorithm<State, Message, Weight, Total>,
+  decode: fn([u8]) -> Checkpoint<State, Message, Weight, Total>? = bytes.try_decode,
 ) -> Run<State, Message, Weight, Total> fails LoadError {
   given = algorithm.name else fail :unnamed
   contents = envelope.open(saved) else fail :damaged
@@ -55,8 +62,6 @@ pub fn Run.load<State: Bytes<Anywhere>, Message: Bytes<Anywhere>, Weight: Bytes<
   name = bytes.try_decode_at<Text>(contents, edit at) else fail :damaged
   if name != given { fail :other_algorithm(Names { saved: name, given }) }
 
-  checkpoint = bytes.try_decode<Checkpoint<State, Message, Weight, Total>>(contents[at..])
-    else fail :other_types
-
+  checkpoint = decode(contents[at..]) else fail :other_types
   Run.resume(checkpoint, algorithm)
 }
