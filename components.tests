@@ -53,3 +53,16 @@ test "a long strip is labeled quickly, however it's numbered" {
 
   expect label(graphs.from_pairs(node_count, pairs)) == List.filled(node_count, 0)
 }
+
+// Labels the graph in a run that's saved and loaded after that many rounds.
+fn label_with_pause(graph: Graph, round_count: Size) -> List<Int> {
+  var run = start(graph)
+  run.advance(round_count)
+  Run.load(run.save(), algorithm<()>()).finish().states
+}
+
+test "two long paths are labeled quickly in a run that's paused, saved and loaded" {
+  pairs = List.filled_by(19_999, node => (node, node + 1)).filter(((from, _)) => from != 9_999)
+  labels = label_with_pause(graphs.from_pairs(20_000, pairs), 100)
+  expect labels == List.filled(10_000, 0) + List.filled(10_000, 10_000)
+}
