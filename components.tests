@@ -9,12 +9,17 @@ test "edges join nodes whichever way they point, and a lone node is its own comp
 expect label(Graph<Text>.new(0)).is_empty()
 
 type NodeId = Int where 0 <= it < 16
+type Pause = Int where 0 <= it <= 20
 
-test "labels agree with the graph library's components" (edges: List<(NodeId, NodeId)>) {
+test "labels agree with the graph library's components" (
+  edges: List<(NodeId, NodeId)>,
+  pause: Pause,
+) {
   pairs = edges.map(((from, to)) => (Int(from), Int(to)))
   graph = graphs.from_pairs(16, pairs)
   labels = label(graph)
   expect start(graph).finish().states == labels
+  expect label_with_pause(graph, pause) == labels
   for members in (try reference.Graph.from_edges(16, pairs)).connected_components().to_lists() {
     expect members.all(node => labels[node] == members.min())
   }
@@ -39,7 +44,7 @@ fn Numbering.number_at(self, position: Int, count: Int) -> Int {
   }
 }
 
-test "a long strip is labeled quickly, however it's numbered" {
+test "a long strip is labeled quickly, however it's numbered, with a pause or without" {
   node_count = 20_000
   width = each(1, 2)
   numbering = each(Numbering.all)
@@ -51,7 +56,9 @@ test "a long strip is labeled quickly, however it's numbered" {
     if position >= width { pairs.push((numbers[position - width], node)) }
   }
 
-  expect label(graphs.from_pairs(node_count, pairs)) == List.filled(node_count, 0)
+  graph = graphs.from_pairs(node_count, pairs)
+  expect label(graph) == List.filled(node_count, 0)
+  expect label_with_pause(graph, 100) == List.filled(node_count, 0)
 }
 
 // Labels the graph in a run that's saved and loaded after that many rounds.
