@@ -1,7 +1,6 @@
 # Notes
 
 ## Open questions about the spec
-- **Should `components.start` be as quick as `components.label`?** Here its states are the labels, so it takes 150 s on a grid of a million nodes that `label` does in 4 s. To be as quick, its callers would have to turn its states into labels with a second call.
 
 ## Rules that must always hold
 1. A message arrives exactly once, at the node it was sent to, in the round after it was sent. If it's combined, it counts exactly once in the combined message.

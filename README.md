@@ -130,7 +130,16 @@ A run uses one core. A round's cost depends on its steps and messages, and not o
 
 A round copies neither the algorithm's settings nor the total that its steps are shown. A total is added up in place, so its time grows in step with its contributions. But a step returns a whole new state, and `combine` returns a new message. So a large state is copied at each of its node's steps, and a combined message that grows may be copied for each thing that's added to it.
 
-`components.label` shuffles the nodes' numbers for its run, so that an orderly numbering doesn't slow it down. `components.start` can't, since its states are the labels. On a long path or a grid that's numbered in order, most of its nodes change their label in every round, so a path of 20,000 nodes or a grid of 500 by 500 takes it about 13 s.
+`components.label` shuffles the nodes' numbers for its run, so that an orderly numbering doesn't slow it down. `components.start` can't, since its states are the labels. On a long path or a grid that's numbered in order, most of its nodes change their label in every round, so a path of 20,000 nodes or a grid of 500 by 500 takes it about 13 s. For a labeling that's as quick as `label` and can be paused, use `start_shuffled`. Its states aren't the labels, so end with `labels_from`.
+
+```stet
+var run = components.start_shuffled(graph)
+run.advance(100)
+saved = run.save()
+
+loaded = Run.load(saved, components.shuffled_algorithm<()>())  // () is the graph's Weight.
+labels = components.labels_from(loaded.finish())
+```
 
 ## What's proved
 **A round** (the claims of `Run.play_round`, in the terms of rules.stet)

@@ -6,7 +6,7 @@ pub module
 
 import random
 import ./graphs { Graph }
-import ./thinknode { Algorithm, Node, Outcome, Run }
+import ./thinknode { Algorithm, Node, Outcome, Report, Run }
 
 fn step<Weight>(node: Node<Int, Weight>, inbox: [Int]) -> Outcome<Int, Int, Weight> {
   // It only names its neighbors, which is why a run can't fail.
@@ -28,22 +28,35 @@ pub fn algorithm<Weight>() -> Algorithm<Int, Int, Weight> {
 
 // Sets up a run whose states end as the labels. An edge joins its ends whichever way it points.
 // On a long path or a grid that's numbered in order, most nodes hear of a smaller number in every
-// round, so `label` is far quicker there.
+// round, so `start_shuffled` and `label` are far quicker there.
 pub fn start<Weight: Owned + Copy>(graph: Graph<Weight>) -> Run<Int, Int, Weight> {
   Run.new(graph.both_ways(), algorithm(), node => node)
 }
 
-// Returns each node's label.
-pub fn label<Weight: Owned + Copy>(graph: Graph<Weight>) -> List<Int> {
-  // If the nodes start with shuffled numbers, each only hears of a smaller one a few times.
+// This has a name of its own, since a shuffled run's states mustn't be mistaken for labels.
+pub fn shuffled_algorithm<Weight>() -> Algorithm<Int, Int, Weight> {
+  Algorithm { ..algorithm<Weight>(), name: "thinknode/components shuffled 1" }
+}
+
+// Sets up a run in which the nodes start with shuffled numbers, so that each only hears of a
+// smaller one a few times. Its states aren't labels, so give its report to `labels_from`.
+pub fn start_shuffled<Weight: Owned + Copy>(graph: Graph<Weight>) -> Run<Int, Int, Weight> {
   var marks = List<Int>.filled_by(graph.node_count(), node => node)
   var rng = random.new(0)
   rng.shuffle(edit marks)
 
-  run = Run.new(graph.both_ways(), algorithm<Weight>(), node => marks[node])
-  report = run.finish() catch _ { panic("labels are only sent along edges") }
+  Run.new(graph.both_ways(), shuffled_algorithm(), node => marks[node])
+}
 
-  // The nodes of a component now share a mark, and the first of them gives it its label.
+// Returns each node's label, from the report of a run that was set up here.
+pub fn labels_from<Weight: Owned + Copy>(report: Report<Int, Weight>) -> List<Int> {
+  // The nodes of a component share a mark, and the first of them gives it its label.
   var first_nodes = Map<Int, Int>()
-  List.filled_by(graph.node_count(), node => first_nodes.get_or_insert(report.states[node], node))
+  List.filled_by(report.states.size, node => first_nodes.get_or_insert(report.states[node], node))
+}
+
+// Returns each node's label.
+pub fn label<Weight: Owned + Copy>(graph: Graph<Weight>) -> List<Int> {
+  report = start_shuffled(graph).finish() catch _ { panic("labels are only sent along edges") }
+  labels_from(report)
 }

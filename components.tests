@@ -63,13 +63,18 @@ test "a long strip is labeled quickly, however it's numbered, with a pause or wi
 
 // Labels the graph in a run that's saved and loaded after that many rounds.
 fn label_with_pause(graph: Graph, round_count: Size) -> List<Int> {
-  var run = start(graph)
+  var run = start_shuffled(graph)
   run.advance(round_count)
-  Run.load(run.save(), algorithm<()>()).finish().states
+  labels_from(Run.load(run.save(), shuffled_algorithm<()>()).finish())
 }
 
 test "two long paths are labeled quickly in a run that's paused, saved and loaded" {
   pairs = List.filled_by(19_999, node => (node, node + 1)).filter(((from, _)) => from != 9_999)
   labels = label_with_pause(graphs.from_pairs(20_000, pairs), 100)
   expect labels == List.filled(10_000, 0) + List.filled(10_000, 10_000)
+}
+
+test "a shuffled run isn't loaded as one whose states are the labels" {
+  saved = start_shuffled(Graph<()>.new(3)).save()
+  expect Run.load(saved, algorithm<()>()) fails :other_algorithm(_)
 }
