@@ -1,6 +1,7 @@
 # Notes
 
 ## Open questions about the spec
+- **Which reason does a whole save get if it has the right name but other types?** Here it has a third, `:other_types`, since it's neither damaged nor another algorithm's. An algorithm with no name has a fourth, `:unnamed`, which comes before any look at the bytes.
 
 ## Rules that must always hold
 1. A message arrives exactly once, at the node it was sent to, in the round after it was sent. If it's combined, it counts exactly once in the combined message.
@@ -24,3 +25,5 @@
 - Messages that were combined count as sent one by one, and as one delivered, in the round that reads them.
 - A graph with no nodes is finished before any round, and advancing a finished run does nothing.
 - A component's label is its smallest node, whichever way the edges point. Hops follow the edges' direction, and an unreachable node has no count.
+- A save doesn't record its types, so under the right name it loads as any that its bytes can be read as, such as F64s for F32s.
+- The examples' names are "thinknode/hops 1", "thinknode/components 1" and "thinknode/components shuffled 1". Changing one turns away its users' saves.

@@ -117,7 +117,7 @@ Console.print("{loaded.finish().states}")  // [9, 9, 9, 3]
 | `:other_algorithm(names)` | The save is whole, but `names.saved` isn't exactly `names.given`. |
 | `:other_types` | The save is whole and has the right name, but can't be read as the algorithm's types. |
 
-`save` fails with a `SaveError`: `:unnamed`, or `:too_deep` if a type that contains itself is nested more deeply than Stet's `bytes` can read.
+Leave out both calls' last parameters, `encode` and `decode`, which have defaults. `save` fails with a `SaveError`: `:unnamed`, or `:too_deep` if a type that contains itself is nested more deeply than Stet's `bytes` can read.
 
 There are two limits:
 - **The name is all that identifies an algorithm,** so put any version or setting in it, as in `name: "rank 2, damping {damping}"`. A different step under the same name gives wrong answers with no warning.
@@ -126,7 +126,7 @@ There are two limits:
 A checkpoint that was saved as `bytes.encode(run.checkpoint)` still opens with `bytes.try_decode<Checkpoint<State, Message, Weight, Total>>(saved)`, for `Run.resume`. That way has neither check, and `Run.load` refuses its bytes as damaged.
 
 ## Speed
-A run uses one core. A round's cost depends on its steps and messages, and not on the nodes that sleep, though removing edges takes a pass over that node's edges. With a million nodes, labeling a random graph of three million edges took about 6 s, labeling a grid took 4 s, and counting hops along a path, in a million rounds, took 0.1 s.
+A run uses one core. A round's cost depends on its steps and messages, and not on the nodes that sleep, though removing edges takes a pass over that node's edges. With a million nodes, labeling a random graph of three million edges took about 6 s, labeling a grid took 4 s, and counting hops along a path, in a million rounds, took 0.1 s. Saving a run in which every node had mail took about 20 ms, and loading it 30 ms.
 
 A round copies neither the algorithm's settings nor the total that its steps are shown. A total is added up in place, so its time grows in step with its contributions. But a step returns a whole new state, and `combine` returns a new message. So a large state is copied at each of its node's steps, and a combined message that grows may be copied for each thing that's added to it.
 
