@@ -8,9 +8,6 @@ internal proof fn shows_change(whole: [u8], changed: [u8], at: Int) {
   claim not is_whole(changed)
 
   if at >= header_size {
-    prove changed[header_size..] == whole[header_size..].with_item_at(at - header_size, changed[at])
     crc.crc64_shows_change(0, whole[header_size..], at - header_size, changed[at])
-  } else {
-    prove changed[header_size..] == whole[header_size..]
   }
 }
