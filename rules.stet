@@ -183,8 +183,11 @@ internal spec fn Run.after(self, round_count: Int) -> Run<State, Message, Weight
 }
 
 internal spec fn Run.ends_with(self, report: Report<State, Weight, Total>) -> Bool {
-  @is_finished()
-    and identical(report.states, @checkpoint.states)
+  @is_finished() and @is_shown_by(report)
+}
+
+spec fn Run.is_shown_by(self, report: Report<State, Weight, Total>) -> Bool {
+  identical(report.states, @checkpoint.states)
     and identical(report.graph, @checkpoint.graph)
     and identical(report.rounds, @checkpoint.rounds)
 }

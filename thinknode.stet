@@ -94,7 +94,7 @@ fn Activity.plus(self, other: Activity) -> Activity {
 // A round that has been played. Its total is none if no step contributed.
 pub data Round<Total = ()> { activity: Activity = Activity {}, total: Total? = none }
 
-// The result of a finished run. `states` has an item for each node, and `rounds` for each round.
+// What a run has come to. `states` has an item for each node, and `rounds` for each round.
 pub data Report<State, Weight: Owned + Copy = (), Total = ()> {
   states: List<State>,
   graph: Graph<Weight>,
@@ -199,6 +199,13 @@ pub fn Run.awake_nodes(self) -> [Int] { @checkpoint.awake }
 // The messages that a node will be given in the next round.
 pub fn Run.inbox(self, node: Int) -> [Message] { @checkpoint.mail.inbox(node) }
 
+// Returns the report so far, which has its own copy of the states, the graph and the rounds.
+pub fn Run.report(self) -> Report<State, Weight, Total> {
+  claim @is_shown_by(result)
+
+  Report { states: @states(), graph: @graph(), rounds: @rounds() }
+}
+
 // Plays that many more rounds and pauses, or stops early if the run finishes. A round that fails
 // changes nothing, so the run stays paused just before it.
 pub fn Run.advance(edit self, round_count: Size = 1) fails BadAddress {
@@ -226,6 +233,22 @@ pub fn Run.advance(edit self, round_count: Size = 1) fails BadAddress {
 
 // Plays rounds until the run is finished. It never returns if the algorithm never settles, so use
 // `advance` to set a limit.
+pub fn Run.play_on(edit self) fails BadAddress {
+  spec rounds_before = (old self).rounds().size
+
+  claim @rounds().size >= rounds_before
+  claim identical((old self).after(@rounds().size - rounds_before), some(self))
+  claim if succeeds { @is_finished() }
+  claim if fails problem { @is_stuck_on(problem) }
+
+  while not @is_finished() {
+    invariant identical((old self).after(@rounds().size - rounds_before), some(self))
+
+    @play_round()
+  }
+}
+
+// Plays on, and then turns the run into its report, without copying it.
 pub fn Run.finish(take self) -> Report<State, Weight, Total> fails BadAddress {
   spec rounds_before = (old self).rounds().size
   claim if succeeds {
@@ -241,12 +264,7 @@ pub fn Run.finish(take self) -> Report<State, Weight, Total> fails BadAddress {
   }
 
   var run = take self
-  while not run.is_finished() {
-    invariant identical((old self).after(run.rounds().size - rounds_before), some(run))
-
-    run.play_round()
-  }
-
+  run.play_on()
   Checkpoint { states, graph, rounds, .. } = take run.checkpoint
   Report { states, graph, rounds }
 }

@@ -118,6 +118,25 @@ test "pausing anywhere gives the same report" {
   expect report.states == expected.states and report.rounds == expected.rounds
 }
 
+test "a run gives its report so far at any pause, and carries on" {
+  graph = graphs.from_pairs(3, [(0, 1), (1, 2)])
+  var run = Run.new(graph, Algorithm { step: spread_largest }, node => 2 - node)
+  expected = run.finish()
+  expect run.report() == Report<Int> { states: [2, 1, 0], graph, rounds: [] }
+
+  run.advance(2)
+  early = run.report()
+  run.play_on()
+  expect early.states == [2, 2, 1] and early.activity().steps == 5
+  expect run.is_finished() and run.report() == expected
+}
+
+test "playing on stops just before a round that fails" {
+  var run = Run.new(unconnected(3), Algorithm { step: misaddress(_, _, 3) }, _ => 0)
+  expect run.play_on() fails BadAddress { round: 2, from: 1, to: 3 }
+  expect run.report().states == [2, 2, 2] and run.report().rounds.size == 2
+}
+
 test "a finished run plays no more rounds" {
   var run = Run.new(unconnected(1), Algorithm { step: count_down }, _ => 2)
   run.advance(1 << 56)
