@@ -1,0 +1,61 @@
+// Saves that the package wrote before it had batches. Users keep theirs, so don't rewrite these.
+import codec
+import thinknode { Run }
+import thinknode/components
+import thinknode/graphs { Graph }
+import thinknode/hops
+
+pub fn path() -> Graph {
+  graphs.from_pairs(6, List.filled_by(5, node => (node, node + 1)))
+}
+
+pub fn three_pairs() -> Graph { graphs.from_pairs(6, [(0, 1), (2, 3), (4, 5)]) }
+
+fn from_hex(lines: [Str]) -> List<u8> {
+  codec.from_hex(lines.join("")) else panic("that isn't hex")
+}
+
+// These count hops from node 0 on the path.
+pub const unplayed_hops: List<u8> = from_hex([
+  "7468696e6b6e6f317700000000000000a2176e000eed00e9507468696e6b6e6f64652f686f7073203185be092d3d",
+  "ed803fbfcce3820021b64540406600e0e0e0e0e06081e64d66a102610a19ce0160a102610a19ce0260a102610a19",
+  "ce0360a102610a19ce0460a102610a19ce05606046000102030405",
+])
+
+pub const hops_after_five_rounds: List<u8> = from_hex([
+  "7468696e6b6e6f31cd00000000000000b102d3c7e39a0c8f507468696e6b6e6f64652f686f7073203185be092d3d",
+  "ed803fbfcce3820021b64541054105660001020304e0a502c5702d96854947e398019d87b44cca0100060000e085",
+  "4947e398019d87b44cca0100010100e0854947e398019d87b44cca0100010100e0854947e398019d87b44cca0100",
+  "010100e0854947e398019d87b44cca0100010100e081e64d66a102610a19ce0160a102610a19ce0260a102610a19",
+  "ce0360a102610a19ce0460a102610a19ce05606040",
+])
+
+// These label the three pairs, and have played one round.
+pub const labeling: List<u8> = from_hex([
+  "7468696e6b6e6f31a00000000000000063b69833afefb1e0567468696e6b6e6f64652f636f6d706f6e656e747320",
+  "3185be092d3ded803fbfcce3820021b645460001020304054601000302050446000102030405a102c5702d968549",
+  "47e398019d87b44cca0600060000e081e64d66a102610a19ce0160a102610a19ce0060a102610a19ce0360a10261",
+  "0a19ce0260a102610a19ce0560a102610a19ce046040",
+])
+
+pub const shuffled_labeling: List<u8> = from_hex([
+  "7468696e6b6e6f31aa00000000000000996a4dca898ac7ac581f7468696e6b6e6f64652f636f6d706f6e656e7473",
+  "2073687566666c6564203185be092d3ded803fbfcce3820021b64546000102030405460204000103054604020100",
+  "0503a102c5702d96854947e398019d87b44cca0600060000e081e64d66a102610a19ce0160a102610a19ce0060a1",
+  "02610a19ce0360a102610a19ce0260a102610a19ce0560a102610a19ce046040",
+])
+
+test "an old hop count loads as the run that the same calls make today" {
+  var run = hops.start(path(), 0)
+  expect Run.load(unplayed_hops, hops.algorithm<()>()).save() == run.save()
+  run.advance(5)
+  expect Run.load(hops_after_five_rounds, hops.algorithm<()>()).save() == run.save()
+}
+
+test "an old labeling loads as the run that the same calls make today" {
+  var plain = components.start(three_pairs()), shuffled = components.start_shuffled(three_pairs())
+  plain.advance()
+  shuffled.advance()
+  expect Run.load(labeling, components.algorithm<()>()).save() == plain.save()
+  expect Run.load(shuffled_labeling, components.shuffled_algorithm<()>()).save() == shuffled.save()
+}
