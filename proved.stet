@@ -43,6 +43,7 @@ pub data Situation {
   round: Int,
   node_count: Int,
   total: Int?,
+  was_woken: Bool,
   inbox: List<Int>,
 }
 
@@ -52,8 +53,18 @@ fn step_from_table(
   outcomes: Map<Situation, AnyOutcome>,
 ) -> AnyOutcome {
   // This names every field, so that one that's added to Node has to be added here too.
-  Node { id, state, edges, round, node_count, total } = node
-  situation = Situation { id, state, edges, round, node_count, total: total?.value, inbox }
+  Node { id, state, edges, round, node_count, total, was_woken } = node
+  situation = Situation {
+    id,
+    state,
+    edges,
+    round,
+    node_count,
+    total: total?.value,
+    was_woken,
+    inbox,
+  }
+
   outcomes.get(situation) else Outcome { state }
 }
 

@@ -51,6 +51,7 @@ fn Checkpoint.step_node(
     round: @rounds.size,
     node_count: @graph.node_count(),
     total: @last_total(),
+    was_woken: @rounds.is_empty() or ascending.has(@woken, id),
   }
 
   algorithm.step(node, @mail.inbox(id))
@@ -235,6 +236,7 @@ fn Checkpoint.apply(edit self, take changes: Changes<State, Message, Weight, Tot
   for (id, state) in take states { @states[id] = state }
 
   @awake = awake
+  @woken.clear()
   @mail = outbox.into_mail()
   prove every node in @mail.recipients { @mail.inbox(node).size > 0 and @graph.has_node(node) }
   @rounds.push(Round { activity: counts, total })

@@ -34,6 +34,7 @@ fn Checkpoint.outcome_of(
     round: @rounds.size,
     node_count: @states.size,
     total: if @rounds.is_empty() { none } else { @rounds[@rounds.size - 1].total },
+    was_woken: @rounds.is_empty() or @woken.has(node),
   }
 
   algorithm.step(view, @mail.inbox(node))
@@ -190,6 +191,7 @@ spec fn Run.is_shown_by(self, report: Report<State, Weight, Total>) -> Bool {
   identical(report.states, @checkpoint.states)
     and identical(report.graph, @checkpoint.graph)
     and identical(report.rounds, @checkpoint.rounds)
+    and report.batch_activity == @checkpoint.batch_activity
 }
 
 // Whether the run can go no further, because its next round fails with this address.

@@ -5,9 +5,10 @@
 
 pub module
 
-part rounds, rules, saving, proofs/rounds, proofs/thinknode
+part batches, rounds, rules, saving, proofs/rounds, proofs/thinknode
 
 import bytes { Anywhere, Bytes }
+import ./ascending
 import ./envelope
 import ./graphs { Edge, EdgeChange, Graph, added_by, edges_after, removed_by }
 import ./mail { Mail, Outbox, inbox_from }
@@ -26,6 +27,10 @@ pub data Node<State, Weight = (), Total = ()> {
 
   // The sum of the previous round's contributions, or none if there weren't any.
   total: read Total?,
+
+  // This is true in round 0, and in the first round that's completed after a batch woke the node.
+  // Mail and staying awake don't count.
+  was_woken: Bool = false,
 }
 
 // Addresses a copy of the message along each of the node's edges.
@@ -54,7 +59,7 @@ pub data Outcome<State, Message, Weight = (), Total = ()> {
   // This is added to the round's total, which every step of the next round sees.
   contribution: Total? = none,
 
-  // Unless this is set, the node sleeps until it gets mail.
+  // Unless this is set, the node sleeps until it gets mail or is woken.
   stays_awake: Bool = false,
 }
 
@@ -99,6 +104,7 @@ pub data Report<State, Weight: Owned + Copy = (), Total = ()> {
   states: List<State>,
   graph: Graph<Weight>,
   rounds: List<Round<Total>>,
+  batch_activity: BatchActivity = BatchActivity {},
 }
 
 // Adds up the activity of all the rounds.
@@ -127,11 +133,17 @@ pub type Checkpoint<State: Owned + Copy, Message: Owned + Copy, Weight: Owned + 
   awake: List<Int>,
   mail: Mail<Message>,
   rounds: List<Round<Total>>,
+
+  // The nodes that batches have woken since the last round. They're in `awake` too.
+  woken: List<Int> = [],
+  batch_activity: BatchActivity = BatchActivity {},
 }
   claim @states.size == @graph.node_count()
   claim every node in @awake { @graph.has_node(node) }
   claim every i in 1..@awake.size { @awake[i - 1] < @awake[i] }
   claim every node in @mail.recipients { @graph.has_node(node) }
+  claim every node in @woken { @graph.has_node(node) }
+  claim every i in 1..@woken.size { @woken[i - 1] < @woken[i] }
 
 pub Checkpoint<State: Bytes<For>, Message: Bytes<For>, Weight: Bytes<For>, Total: Bytes<For>> is Bytes
 
@@ -193,6 +205,8 @@ pub fn Run.graph(self) -> read Graph<Weight> { @checkpoint.graph }
 // The rounds that have been played.
 pub fn Run.rounds(self) -> [Round<Total>] { @checkpoint.rounds }
 
+pub fn Run.batch_activity(self) -> BatchActivity { @checkpoint.batch_activity }
+
 // The nodes that will take a step in the next round even if they have no mail, in ascending order.
 pub fn Run.awake_nodes(self) -> [Int] { @checkpoint.awake }
 
@@ -203,7 +217,12 @@ pub fn Run.inbox(self, node: Int) -> [Message] { @checkpoint.mail.inbox(node) }
 pub fn Run.report(self) -> Report<State, Weight, Total> {
   claim @is_shown_by(result)
 
-  Report { states: @states(), graph: @graph(), rounds: @rounds() }
+  Report {
+    states: @states(),
+    graph: @graph(),
+    rounds: @rounds(),
+    batch_activity: @batch_activity(),
+  }
 }
 
 // Plays that many more rounds and pauses, or stops early if the run finishes. A round that fails
@@ -265,8 +284,8 @@ pub fn Run.finish(take self) -> Report<State, Weight, Total> fails BadAddress {
 
   var run = take self
   run.play_on()
-  Checkpoint { states, graph, rounds, .. } = take run.checkpoint
-  Report { states, graph, rounds }
+  Checkpoint { states, graph, rounds, batch_activity, .. } = take run.checkpoint
+  Report { states, graph, rounds, batch_activity }
 }
 
 fn Run.play_round(edit self) fails BadAddress {
