@@ -2,9 +2,11 @@
 
 part of thinknode
 
-// A batch is a list of these. Changing a state wakes nothing.
-pub type Change<State> =
+// A batch is a list of these. Changing an edge or a state wakes nothing.
+pub type Change<State, Weight = ()> =
   | add_node(State)  // It takes the next number, has no edges, and is woken.
+  | add_edge(Int, Int, Weight)  // It goes from the first node to the second.
+  | remove_edges(Int, Int)  // This removes all that go from the first node to the second, if any.
   | set_state(Int, State)
   | wake(Int)
   | wake_all
@@ -19,19 +21,25 @@ BadChange is Shown {
 }
 
 // What all of a run's batches have done. None of it is counted in a round's Activity.
-pub data BatchActivity { nodes_added: Int = 0 }
+pub data BatchActivity { nodes_added: Int = 0, edges_added: Int = 0, edges_removed: Int = 0 }
 
 // Makes the changes in order, or refuses them all. A finished run goes on if they leave it with
 // something to do.
-pub fn Run.change(edit self, take batch: List<Change<State>>) fails BadChange {
+pub fn Run.change(edit self, take batch: List<Change<State, Weight>>) fails BadChange {
   check_batch(batch, @graph().node_count())
 
-  var deferred = Deferred {}
+  var deferred = Deferred<Weight> {}
   for change in take batch { @checkpoint.make_change(change, edit deferred) }
-  @checkpoint.complete(deferred)
+
+  Deferred { edge_changes, woken, wakes_all } = take deferred
+  @checkpoint.change_edges(edge_changes)
+  @checkpoint.wake(
+    if wakes_all { List.filled_by(@graph().node_count(), node => node) } else { woken }
+  )
 }
 
-fn check_batch<State>(batch: [Change<State>], first_node_count: Size) fails BadChange {
+fn check_batch<State, Weight>(batch: [Change<State, Weight>], first_node_count: Size)
+    fails BadChange {
   var node_count = Int(first_node_count)
   for position, change in batch {
     if change.unknown_node(node_count) is some(node) { fail BadChange { position, node } }
@@ -42,6 +50,8 @@ fn check_batch<State>(batch: [Change<State>], first_node_count: Size) fails BadC
 fn Change.unknown_node(self, node_count: Int) -> Int? {
   match self {
     :add_node(_) | :wake_all => none
+    :add_edge(from, to, _) | :remove_edges(from, to) =>
+      if_unknown(from, node_count) else if_unknown(to, node_count)
     :set_state(node, _) | :wake(node) => if_unknown(node, node_count)
   }
 }
@@ -52,24 +62,44 @@ fn if_unknown(node: Int, node_count: Int) -> Int? {
 
 // The part of a batch that's put off until its end, since doing it for each change would take a
 // pass over a long list each time.
-type Deferred { woken: List<Int> = [], wakes_all: Bool = false }
+type Deferred<Weight: Owned + Copy> {
+  edge_changes: Map<Int, List<EdgeChange<Weight>>> = Map(),
+  woken: List<Int> = [],
+  wakes_all: Bool = false,
+}
 
-fn Checkpoint.make_change(edit self, take change: Change<State>, edit deferred: Deferred) {
+fn Deferred.change_edges(edit self, node: Int, take change: EdgeChange<Weight>) {
+  @edge_changes.get_or_insert(node, []).push(change)
+}
+
+fn Checkpoint.make_change(
+  edit self,
+  take change: Change<State, Weight>,
+  edit deferred: Deferred<Weight>,
+) {
   match take change {
     :add_node(state) => {
       deferred.woken.push(@graph.add_node())
       @states.push(state)
       @batch_activity.nodes_added += 1
     }
+    :add_edge(from, to, weight) => deferred.change_edges(from, :add(Edge { to, weight }))
+    :remove_edges(from, to) => deferred.change_edges(from, :remove(to))
     :set_state(node, state) => @states[node] = state
     :wake(node) => deferred.woken.push(node)
     :wake_all => deferred.wakes_all = true
   }
 }
 
-fn Checkpoint.complete(edit self, take deferred: Deferred) {
-  Deferred { woken, wakes_all } = take deferred
-  nodes = if wakes_all { List<Int>.filled_by(@graph.node_count(), node => node) } else { woken }
+fn Checkpoint.change_edges(edit self, take changes: Map<Int, List<EdgeChange<Weight>>>) {
+  var by_node = changes.into_list(), counts = Activity {}
+  by_node.sort_by_int(entry => entry.0)
+  make_edge_changes(edit @graph, by_node, edit counts)
+  @batch_activity.edges_added += counts.edges_added
+  @batch_activity.edges_removed += counts.edges_removed
+}
+
+fn Checkpoint.wake(edit self, take nodes: List<Int>) {
   ascending.add_all(edit @awake, nodes)
   ascending.add_all(edit @woken, nodes)
 }

@@ -1,4 +1,6 @@
-import thinknode { Algorithm, BadChange, BatchActivity, Change, Letter, Node, Outcome, Run }
+import thinknode {
+  Activity, Algorithm, BadAddress, BadChange, BatchActivity, Change, Letter, Node, Outcome, Run,
+}
 import thinknode/graphs { Graph }
 
 // A state lists the rounds of its node's steps, with a "!" after each in which it was woken. Until
@@ -48,7 +50,14 @@ test "a new node takes the next number and is woken, and later changes can name 
 
 test "a change of any kind that names an unknown node has its whole batch refused" {
   node = each(-1, 3, Int.min_value(), Int.max_value())
-  bad_changes: List<Change<Text>> = [:set_state(node, ""), :wake(node)]
+  bad_changes: List<Change<Text>> = [
+    :add_edge(node, 9, ()),
+    :add_edge(2, node, ()),
+    :remove_edges(node, 9),
+    :remove_edges(2, node),
+    :set_state(node, ""),
+    :wake(node),
+  ]
   var run = start_noting(2)
   run.advance(each(0..4))
   saved = run.save()
@@ -62,3 +71,86 @@ test "a change of any kind that names an unknown node has its whole batch refuse
 
 expect "{BadChange { position: 3, node: 6 }}"
   == "change 3 of the batch names node 6, which the graph doesn't have by then"
+
+test "edges are added and removed in the order given, and that wakes nothing" {
+  var run = start_noting(3)
+  run.play_on()
+  run.change([:add_edge(2, 0, ()), :add_edge(0, 1, ()), :add_edge(2, 1, ())])
+  run.change([:add_edge(2, 0, ()), :remove_edges(1, 0), :remove_edges(2, 0), :add_edge(2, 0, ())])
+  expect run.is_finished() and run.graph() == graphs.from_pairs(3, [(0, 1), (2, 1), (2, 0)])
+  expect run.batch_activity() == BatchActivity { edges_added: 5, edges_removed: 2 }
+}
+
+// This is README.md's first run, with being woken as news.
+fn spread_highest(node: Node<Int>, inbox: [Int]) -> Outcome<Int, Int> {
+  highest = max(node.state, inbox.max() else node.state)
+  is_news = node.was_woken or highest > node.state
+  Outcome { state: highest, messages: if is_news { node.to_neighbors(highest) } else { [] } }
+}
+
+fn higher(a: Int, b: Int) -> Int { max(a, b) }
+
+fn highest_algorithm() -> Algorithm<Int, Int> {
+  Algorithm { step: spread_highest, combine: higher, name: "highest 2" }
+}
+
+fn finished_highest() -> Run<Int, Int> {
+  graph = graphs.from_pairs(4, [(0, 1), (1, 2)])
+  var run = Run.new(graph, highest_algorithm(), node => [9, 1, 2, 3][node])
+  run.play_on()
+  run
+}
+
+fn expect_ends_with(edit run: Run<Int, Int>, states: [Int], round_count: Int, steps: Int) {
+  run.play_on()
+  report = run.report()
+  expect report.states == states
+  expect report.rounds.size == round_count and report.activity().steps == steps
+}
+
+test "a run carries on after each batch, and counts their work apart from its rounds'" {
+  var run = finished_highest()
+  expect_ends_with(edit run, [9, 9, 9, 3], 3, 7)
+
+  run.change([:add_edge(2, 3, ())])
+  expect run.is_finished()
+  run.change([:add_node(5), :add_edge(3, 4, ()), :wake(2), :wake(2)])
+  run = Run.load(run.save(), highest_algorithm())
+  expect_ends_with(edit run, [9, 9, 9, 9, 9], 6, 11)
+
+  run.change([:set_state(0, 20), :remove_edges(1, 2), :remove_edges(1, 2), :wake_all])
+  expect_ends_with(edit run, [20, 20, 9, 9, 9], 8, 19)
+
+  activity = run.report().activity()
+  expect activity.messages_sent == 8 and activity.edges_added == 0 and activity.edges_removed == 0
+  expect run.batch_activity() == BatchActivity { nodes_added: 1, edges_added: 2, edges_removed: 1 }
+  expect run.report().batch_activity == run.batch_activity()
+}
+
+test "a refused batch and an empty one leave a finished run just as it was" {
+  var run = finished_highest()
+  saved = run.save()
+  expect run.change([:wake(4), :add_node(0)]) fails BadChange { position: 0, node: 4 }
+  expect run.is_finished() and run.states().size == 4 and run.save() == saved
+
+  run.change([])
+  expect run.is_finished() and run.states().size == 4 and run.save() == saved
+}
+
+fn call_node_2(node: Node<Int>, _inbox: [Int]) -> Outcome<Int, Int> {
+  if not (node.was_woken and node.state == 1) { return Outcome { state: node.state } }
+  Outcome { state: node.state, messages: [Letter { to: 2, message: 0 }] }
+}
+
+test "a batch can mend a round that failed, whose nodes are still woken" {
+  algorithm = Algorithm { step: call_node_2, name: "calls 1" }
+  var run = Run.new(Graph<()>.new(2), algorithm, _ => 0)
+  expect_ends_with(edit run, [0, 0], 1, 2)
+
+  run.change([:set_state(0, 1), :wake(0)])
+  expect run.play_on() fails BadAddress { round: 1, from: 0, to: 2 }
+  run = Run.load(run.save(), algorithm)
+  run.change([:add_node(0)])
+  expect run.finish().rounds[1..].map(round => round.activity)
+    == [Activity { steps: 2, messages_sent: 1 }, Activity { steps: 1, messages_delivered: 1 }]
+}
