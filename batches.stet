@@ -3,11 +3,12 @@
 part of thinknode
 
 // A batch is a list of these. Changing an edge or a state wakes nothing.
-pub type Change<State, Weight = ()> =
+pub type Change<State, Message, Weight = ()> =
   | add_node(State)  // It takes the next number, has no edges, and is woken.
   | add_edge(Int, Int, Weight)  // It goes from the first node to the second.
   | remove_edges(Int, Int)  // This removes all that go from the first node to the second, if any.
   | set_state(Int, State)
+  | send(Int, Message)  // It goes after the node's pending mail, and a combiner folds it in last.
   | wake(Int)
   | wake_all
 
@@ -20,16 +21,24 @@ BadChange is Shown {
   }
 }
 
-// What all of a run's batches have done. None of it is counted in a round's Activity.
-pub data BatchActivity { nodes_added: Int = 0, edges_added: Int = 0, edges_removed: Int = 0 }
+// What all of a run's batches have done. Their messages count as delivered in the round that reads
+// them, and nothing else here is counted in a round's Activity.
+pub data BatchActivity {
+  nodes_added: Int = 0,
+  edges_added: Int = 0,
+  edges_removed: Int = 0,
+  messages_sent: Int = 0,
+}
 
 // Makes the changes in order, or refuses them all. A finished run goes on if they leave it with
 // something to do.
-pub fn Run.change(edit self, take batch: List<Change<State, Weight>>) fails BadChange {
+pub fn Run.change(edit self, take batch: List<Change<State, Message, Weight>>) fails BadChange {
   check_batch(batch, @graph().node_count())
 
   var deferred = Deferred<Weight> {}
-  for change in take batch { @checkpoint.make_change(change, edit deferred) }
+  for change in take batch {
+    @checkpoint.make_change(change, @algorithm.combine, edit deferred)
+  }
 
   Deferred { edge_changes, woken, wakes_all } = take deferred
   @checkpoint.change_edges(edge_changes)
@@ -38,8 +47,10 @@ pub fn Run.change(edit self, take batch: List<Change<State, Weight>>) fails BadC
   )
 }
 
-fn check_batch<State, Weight>(batch: [Change<State, Weight>], first_node_count: Size)
-    fails BadChange {
+fn check_batch<State, Message, Weight>(
+  batch: [Change<State, Message, Weight>],
+  first_node_count: Size,
+) fails BadChange {
   var node_count = Int(first_node_count)
   for position, change in batch {
     if change.unknown_node(node_count) is some(node) { fail BadChange { position, node } }
@@ -52,7 +63,7 @@ fn Change.unknown_node(self, node_count: Int) -> Int? {
     :add_node(_) | :wake_all => none
     :add_edge(from, to, _) | :remove_edges(from, to) =>
       if_unknown(from, node_count) else if_unknown(to, node_count)
-    :set_state(node, _) | :wake(node) => if_unknown(node, node_count)
+    :set_state(node, _) | :send(node, _) | :wake(node) => if_unknown(node, node_count)
   }
 }
 
@@ -74,7 +85,8 @@ fn Deferred.change_edges(edit self, node: Int, take change: EdgeChange<Weight>) 
 
 fn Checkpoint.make_change(
   edit self,
-  take change: Change<State, Weight>,
+  take change: Change<State, Message, Weight>,
+  combiner: Combiner<Message>?,
   edit deferred: Deferred<Weight>,
 ) {
   match take change {
@@ -86,6 +98,10 @@ fn Checkpoint.make_change(
     :add_edge(from, to, weight) => deferred.change_edges(from, :add(Edge { to, weight }))
     :remove_edges(from, to) => deferred.change_edges(from, :remove(to))
     :set_state(node, state) => @states[node] = state
+    :send(to, message) => {
+      @mail.add(Letter { to, message }, combiner)
+      @batch_activity.messages_sent += 1
+    }
     :wake(node) => deferred.woken.push(node)
     :wake_all => deferred.wakes_all = true
   }

@@ -23,8 +23,13 @@ internal type Outbox<Message: Owned + Copy> =
 internal type Mail<Message: Owned + Copy> {
   internal readonly recipients: List<Int>,
   messages: List<Message>,
+
+  // The whole inbox of each node that has been sent more since the round ended. It's read in place
+  // of the node's part of `messages`, which couldn't grow without moving other nodes' mail.
+  internal readonly extended: Map<Int, List<Message>> = Map(),
 }
   claim @recipients.size == @messages.size and @recipients.is_sorted()
+  claim every _, inbox in @extended { inbox.size > 0 }
 
 pub Mail<Message: Bytes<For>> is Bytes
 
@@ -125,9 +130,30 @@ internal fn Outbox.into_mail(take self) -> Mail<Message> {
 
 internal fn Mail.empty() -> Mail<Message> { Mail { recipients: [], messages: [] } }
 
-internal fn Mail.message_count(self) -> Size { @messages.size }
+// Puts a message after those that its node already has, or folds it into them.
+internal fn Mail.add(edit self, take letter: Letter<Message>, combiner: Combiner<Message>?) {
+  if not @extended.has(letter.to) { @extended[letter.to] = @sent_in_round(letter.to) }
+  edit inbox = @extended[letter.to]
+  if combiner is some(combine) and edit inbox.last() is some(earlier) {
+    earlier = combine(earlier, letter.message)
+  } else {
+    inbox.push(letter.message)
+  }
+}
+
+internal fn Mail.is_empty(self) -> Bool { @messages.is_empty() and @extended.is_empty() }
+
+internal fn Mail.message_count(self) -> Int {
+  @messages.size + @extended.map((node, inbox) => inbox.size - @sent_in_round(node).size).sum()
+}
 
 internal fn Mail.inbox(self, node: Int) -> [Message] {
+  claim (result.size > 0) == (@recipients.has(node) or @extended.has(node))
+
+  if @extended.get(node) is some(inbox) { inbox } else { @sent_in_round(node) }
+}
+
+fn Mail.sent_in_round(self, node: Int) -> [Message] {
   claim (result.size > 0) == @recipients.has(node)
 
   start = @recipients.partition_point(recipient => recipient < node)
@@ -135,13 +161,14 @@ internal fn Mail.inbox(self, node: Int) -> [Message] {
   @messages[start..end]
 }
 
-// Returns the nodes whose inboxes aren't empty, in ascending order.
+// Returns the nodes whose inboxes aren't empty: a round's in ascending order, and then the extended
+// ones, which may repeat those.
 internal fn Mail.nodes_with_mail(self) -> List<Int> {
-  claim every node: Int { result.has(node) == @recipients.has(node) }
+  claim every node: Int { result.has(node) == (@inbox(node).size > 0) }
 
   var nodes = copy @recipients
   nodes.dedup()
-  nodes
+  nodes + @extended.keys()
 }
 
 // The claims above are written in terms of these definitions.

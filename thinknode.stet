@@ -11,7 +11,7 @@ import bytes { Anywhere, Bytes }
 import ./ascending
 import ./envelope
 import ./graphs { Edge, EdgeChange, Graph, added_by, edges_after, removed_by }
-import ./mail { Mail, Outbox, inbox_from }
+import ./mail { Combiner, Mail, Outbox, inbox_from }
 import ./totals { Summable }
 
 // A message, and the node that it's for: Letter { to, message }.
@@ -66,7 +66,8 @@ pub data Outcome<State, Message, Weight = (), Total = ()> {
 pub type AlgorithmName = Text where not it.is_empty()
 
 pub data Algorithm<State, Message, Weight = (), Total = ()> {
-  // This is given a node and its inbox, which is in order of sender, and then as sent.
+  // This is given a node and its inbox, which is in order of sender, and then as sent. Batches'
+  // messages come last.
   step: fn(Node<State, Weight, Total>, [Message]) -> Outcome<State, Message, Weight, Total>,
 
   // With this, a node's messages are folded into one, from first to last.
@@ -142,6 +143,7 @@ pub type Checkpoint<State: Owned + Copy, Message: Owned + Copy, Weight: Owned + 
   claim every node in @awake { @graph.has_node(node) }
   claim every i in 1..@awake.size { @awake[i - 1] < @awake[i] }
   claim every node in @mail.recipients { @graph.has_node(node) }
+  claim every node, _ in @mail.extended { @graph.has_node(node) }
   claim every node in @woken { @graph.has_node(node) }
   claim every i in 1..@woken.size { @woken[i - 1] < @woken[i] }
 
@@ -194,7 +196,7 @@ pub fn Run.is_finished(self) -> Bool {
     0 <= node < @states().size and @awake_nodes().has(node)
   }
 
-  @checkpoint.awake.is_empty() and @checkpoint.mail.message_count() == 0
+  @checkpoint.awake.is_empty() and @checkpoint.mail.is_empty()
 }
 
 // Each node's state, by its number.

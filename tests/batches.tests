@@ -50,12 +50,13 @@ test "a new node takes the next number and is woken, and later changes can name 
 
 test "a change of any kind that names an unknown node has its whole batch refused" {
   node = each(-1, 3, Int.min_value(), Int.max_value())
-  bad_changes: List<Change<Text>> = [
+  bad_changes: List<Change<Text, Int>> = [
     :add_edge(node, 9, ()),
     :add_edge(2, node, ()),
     :remove_edges(node, 9),
     :remove_edges(2, node),
     :set_state(node, ""),
+    :send(node, 0),
     :wake(node),
   ]
   var run = start_noting(2)
@@ -130,6 +131,15 @@ test "a run carries on after each batch, and counts their work apart from its ro
 test "a refused batch and an empty one leave a finished run just as it was" {
   var run = finished_highest()
   saved = run.save()
+  expect run.change([
+    :send(0, 50),
+    :add_node(0),
+    :add_edge(4, 0, ()),
+    :add_edge(6, 5, ()),
+    :wake(-1),
+  ]) fails BadChange { position: 3, node: 6 }
+  expect run.is_finished() and run.states().size == 4 and run.save() == saved
+
   expect run.change([:wake(4), :add_node(0)]) fails BadChange { position: 0, node: 4 }
   expect run.is_finished() and run.states().size == 4 and run.save() == saved
 
@@ -153,4 +163,31 @@ test "a batch can mend a round that failed, whose nodes are still woken" {
   run.change([:add_node(0)])
   expect run.finish().rounds[1..].map(round => round.activity)
     == [Activity { steps: 2, messages_sent: 1 }, Activity { steps: 1, messages_delivered: 1 }]
+}
+
+// In round 0, nodes 0 and 1 write to node 2. A state is what its node's last step saw.
+fn note_inbox(node: Node<Text, (), Int>, inbox: [Text]) -> Outcome<Text, Text, (), Int> {
+  state = "{inbox.join(", ")}; total {node.total else 0}; woken {node.was_woken}"
+  if node.round > 0 or node.id == 2 { return Outcome { state, contribution: 1 } }
+  Outcome { state, messages: [Letter { to: 2, message: ["a", "b"][node.id] }], contribution: 1 }
+}
+
+fn bracket(earlier: Text, later: Text) -> Text { "({earlier} {later})" }
+
+test "batches' messages come after the steps', in order, and are delivered by the next round" {
+  combines = each(false, true)
+  algorithm = Algorithm { step: note_inbox, combine: if combines { bracket } else { none } }
+  var run = Run.new(Graph<()>.new(3), algorithm, _ => "")
+  run.advance()
+  run.change([:send(2, "c"), :send(2, "d")])
+  run.change([:send(2, "e")])
+
+  report = run.finish()
+  inbox = if combines { "((((a b) c) d) e)" } else { "a, b, c, d, e" }
+  expect report.states[2] == "{inbox}; total 3; woken false"
+  expect report.batch_activity == BatchActivity { messages_sent: 3 }
+  expect report.rounds.map(round => round.activity) == [
+    Activity { steps: 3, messages_sent: 2 },
+    Activity { steps: 1, messages_delivered: if combines { 1 } else { 5 } },
+  ]
 }

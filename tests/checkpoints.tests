@@ -81,7 +81,12 @@ test "a save is a header, a name and a checkpoint" {
 
 // These are written as a checkpoint is, but can hold anything.
 data ForgedGraph { outgoing: List<List<Edge>> }
-data ForgedMail { recipients: List<Int>, messages: List<Int> }
+
+data ForgedMail {
+  recipients: List<Int>,
+  messages: List<Int>,
+  extended: Map<Int, List<Int>> = Map(),
+}
 
 data Forged is Bytes {
   graph: ForgedGraph,
@@ -89,6 +94,13 @@ data Forged is Bytes {
   awake: List<Int>,
   mail: ForgedMail,
   rounds: List<Round>,
+  woken: List<Int> = [],
+}
+
+fn Forged.with_inbox(self, node: Int, inbox: [Int]) -> Forged {
+  var forged = copy self
+  forged.mail.extended[node] = inbox
+  forged
 }
 
 fn is_read(forged: Forged) -> Bool {
@@ -116,4 +128,11 @@ test "a checkpoint whose parts don't fit together is refused" {
   expect not is_read(Forged { ..sound, mail: ForgedMail { recipients: [2], messages: [5] } })
   expect not is_read(Forged { ..sound, mail: ForgedMail { recipients: [0], messages: [] } })
   expect not is_read(Forged { ..sound, mail: ForgedMail { recipients: [1, 0], messages: [5, 5] } })
+
+  expect is_read(Forged { ..sound, woken: [0, 1] })
+  expect not is_read(Forged { ..sound, woken: [2] })
+  expect not is_read(Forged { ..sound, woken: [1, 0] })
+  expect is_read(sound.with_inbox(1, [5]))
+  expect not is_read(sound.with_inbox(2, [5]))
+  expect not is_read(sound.with_inbox(1, []))
 }
