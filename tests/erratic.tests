@@ -3,7 +3,7 @@
 import bytes { Bytes }
 import fnv
 import random
-import thinknode { Algorithm, BadAddress, Letter, Node, Outcome, Report, Run }
+import thinknode { Algorithm, BadAddress, Change, Letter, Node, Outcome, Report, Run }
 import thinknode/graphs { Edge }
 import thinknode/totals { Summable }
 
@@ -35,17 +35,20 @@ pub fn step(
   setup: Setup,
 ) -> Outcome<Int, Int, Int, Digest> {
   seen = "{setup.seed} {node.id} {node.state} {node.round} {node.node_count} {node.edges} {inbox}"
-  var rng = random.new(Int(fnv.hash_32("{seen} {node.total?.value else -1}")))
+  var rng = random.new(Int(fnv.hash_32("{seen} {node.total?.value else -1} {node.was_woken}")))
   var outcome = Outcome<Int, Int, Int, Digest> { state: rng.below(1_000_000) }
   if node.round >= setup.last_round { return outcome }
 
   if rng.below(4) == 0 { outcome.messages = node.to_neighbors(rng.below(1000)) }
   for _ in 0..rng.below(3) {
-    outcome.messages.push(Letter { to: pick_address(edit rng, setup), message: rng.below(1000) })
+    outcome.messages.push(Letter {
+      to: pick_address(edit rng, node.node_count, setup),
+      message: rng.below(1000),
+    })
   }
 
   for _ in 0..rng.below(4) {
-    to = pick_address(edit rng, setup)
+    to = pick_address(edit rng, node.node_count, setup)
     outcome.edge_changes.push(
       if rng.below(2) == 0 { :remove(to) } else { :add(Edge { to, weight: rng.below(9) }) }
     )
@@ -56,12 +59,44 @@ pub fn step(
   outcome
 }
 
-fn pick_address(edit rng: random.Rng, setup: Setup) -> Int {
+fn pick_address(edit rng: random.Rng, node_count: Int, setup: Setup) -> Int {
   if setup.makes_mistakes and rng.below(60) == 0 {
-    return if rng.below(2) == 0 { -1 } else { Int(setup.node_count) }
+    return if rng.below(2) == 0 { -1 } else { node_count }
   }
 
-  rng.below(setup.node_count)
+  rng.below(node_count)
+}
+
+pub type ErraticChange = Change<Int, Int, Int>
+
+// Returns a batch for a run of that many nodes.
+pub fn pick_batch(
+  edit rng: random.Rng,
+  first_node_count: Int,
+  setup: Setup,
+) -> List<ErraticChange> {
+  var batch = List<ErraticChange>(), node_count = first_node_count
+  for _ in 0..rng.below(12) {
+    value = rng.below(1000)
+    if node_count == 0 or rng.below(10) == 0 {
+      batch.push(:add_node(value))
+      node_count += 1
+      continue
+    }
+
+    node = pick_address(edit rng, node_count, setup)
+    other = pick_address(edit rng, node_count, setup)
+    batch.push(match rng.below(20) {
+      0..=3 => :add_edge(node, other, value)
+      4..=7 => :remove_edges(node, other)
+      8..=9 => :set_state(node, value)
+      10..=15 => :send(node, value)
+      16..=18 => :wake(node)
+      else => :wake_all
+    })
+  }
+
+  batch
 }
 
 pub fn algorithm(setup: Setup) -> Algorithm<Int, Int, Int, Digest> {

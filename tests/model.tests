@@ -1,16 +1,19 @@
 // Compares a run, round by round, with a slow model of the spec that shares none of its code.
-import thinknode { Activity, BadAddress, Letter, Node, Round }
+import random
+import thinknode { Activity, BadAddress, BadChange, BatchActivity, Letter, Node, Round, Run }
 import thinknode/graphs { Edge }
-import ./erratic { Digest, ErraticRun, Setup }
+import ./erratic { Digest, ErraticChange, ErraticRun, Setup }
 
-type ModelNode { state: Int, edges: List<Edge<Int>>, is_awake: Bool }
+type ModelNode { state: Int, edges: List<Edge<Int>>, is_awake: Bool, was_woken: Bool }
 
-// `sent` has all the messages of the last round, in the order that they were sent.
+// `sent` has all the messages of the last round and the batches since, in the order that they were
+// sent.
 type Model {
   setup: Setup,
   nodes: List<ModelNode>,
   sent: List<Letter<Int>> = [],
   rounds: List<Round<Digest>> = [],
+  batch_activity: BatchActivity = BatchActivity {},
 }
 
 fn Model.new(setup: Setup) -> Model {
@@ -18,6 +21,7 @@ fn Model.new(setup: Setup) -> Model {
     state: id,
     edges: [Edge { to: (id + 1) % setup.node_count, weight: 0 }],
     is_awake: true,
+    was_woken: true,
   })
 
   Model { setup, nodes }
@@ -53,6 +57,7 @@ fn Model.after_round(self) -> Model {
       round: @rounds.size,
       node_count: @nodes.size,
       total: @rounds.last()?.total,
+      was_woken: node.was_woken,
     }
 
     outcome = erratic.step(view, inbox, @setup)
@@ -60,6 +65,7 @@ fn Model.after_round(self) -> Model {
     activity.messages_delivered += inbox.size
     next.nodes[id].state = outcome.state
     next.nodes[id].is_awake = outcome.stays_awake
+    next.nodes[id].was_woken = false
     if outcome.contribution is some(digest) { contributions.push(digest.value) }
 
     for letter in outcome.messages {
@@ -88,9 +94,60 @@ fn Model.after_round(self) -> Model {
   next
 }
 
+fn Model.check_node(self, position: Int, node: Int) {
+  if not 0 <= node < @nodes.size { fail BadChange { position, node } }
+}
+
+fn Model.wake(edit self, id: Int) {
+  @nodes[id].is_awake = true
+  @nodes[id].was_woken = true
+}
+
+fn Model.make_change(edit self, position: Int, change: ErraticChange) {
+  match change {
+    :add_node(state) => {
+      @nodes.push(ModelNode { state, edges: [], is_awake: true, was_woken: true })
+      @batch_activity.nodes_added += 1
+    }
+    :add_edge(from, to, weight) => {
+      @check_node(position, from)
+      @check_node(position, to)
+      @nodes[from].edges.push(Edge { to, weight })
+      @batch_activity.edges_added += 1
+    }
+    :remove_edges(from, to) => {
+      @check_node(position, from)
+      @check_node(position, to)
+      @batch_activity.edges_removed += @nodes[from].edges.count(edge => edge.to == to)
+      @nodes[from].edges.retain(edge => edge.to != to)
+    }
+    :set_state(id, state) => {
+      @check_node(position, id)
+      @nodes[id].state = state
+    }
+    :send(to, message) => {
+      @check_node(position, to)
+      @sent.push(Letter { to, message })
+      @batch_activity.messages_sent += 1
+    }
+    :wake(id) => {
+      @check_node(position, id)
+      @wake(id)
+    }
+    :wake_all => for id in 0..@nodes.size { @wake(id) }
+  }
+}
+
+fn Model.after_batch(self, batch: [ErraticChange]) -> Model {
+  var next = copy self
+  for position, change in batch { next.make_change(position, change) }
+  next
+}
+
 fn expect_same(run: ErraticRun, model: Model) {
   expect run.is_finished() == model.is_finished()
   expect run.rounds() == model.rounds
+  expect run.batch_activity() == model.batch_activity
   expect run.states() == model.nodes.map(node => node.state)
   for id, node in model.nodes {
     expect run.inbox(id) == model.inbox(id)
@@ -165,4 +222,40 @@ test "a run without mistakes ends with a report, and delivers each message sent"
   setup = Setup { ..generated, makes_mistakes: false }
   activity = erratic.start(setup).finish().activity()
   expect setup.combines or activity.messages_delivered == activity.messages_sent
+}
+
+// Gives both the batch, which they have to take or refuse alike.
+fn change_both(edit run: ErraticRun, edit model: Model, batch: [ErraticChange]) {
+  var one_at_a_time = copy run
+  model = model.after_batch(batch) catch expected {
+    expect run.change(batch) fails refusal and refusal == expected
+    expect run.save() == one_at_a_time.save()
+    return
+  }
+
+  run.change(batch)
+  expect_same(run, model)
+  for change in batch { one_at_a_time.change([change]) }
+  expect run.save() == one_at_a_time.save()
+}
+
+// This carries on after a round fails, and after the run finishes. The model is never saved.
+fn follow_model_with_batches(setup: Setup) {
+  var run = erratic.start(setup), model = Model.new(setup), rng = random.new(setup.seed)
+  for _ in 0..40 {
+    match rng.below(5) {
+      0 => run = Run.load(run.save(), erratic.algorithm(setup))
+      1 | 2 => _ = advance_both(edit run, edit model, Size(rng.between(1, 2)))
+      else =>
+        change_both(edit run, edit model, erratic.pick_batch(edit rng, model.nodes.size, setup))
+    }
+  }
+}
+
+test "any mix of batches, rounds and saves agrees with the model" (setup: Setup) {
+  follow_model_with_batches(setup)
+}
+
+test "batches in long runs agree with the model" {
+  follow_model_with_batches(erratic.each_long_setup())
 }
