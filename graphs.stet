@@ -82,6 +82,12 @@ pub fn Graph.add_node(edit self) -> Int {
   @outgoing.size - 1
 }
 
+// Fails with the first end of an edge that the graph doesn't have.
+pub fn Graph.check_ends(self, from: Int, to: Int) fails UnknownNode {
+  if not @has_node(from) { fail UnknownNode { node: from } }
+  if not @has_node(to) { fail UnknownNode { node: to } }
+}
+
 // Adds an edge that goes one way.
 pub fn Graph.add_edge(edit self, from: Int, to: Int, take weight: Weight) fails UnknownNode {
   claim succeeds == ((old self).has_node(from) and (old self).has_node(to))
@@ -94,8 +100,7 @@ pub fn Graph.add_edge(edit self, from: Int, to: Int, take weight: Weight) fails 
     }
   }
 
-  if not @has_node(from) { fail UnknownNode { node: from } }
-  if not @has_node(to) { fail UnknownNode { node: to } }
+  @check_ends(from, to)
   @outgoing[from].push(Edge { to, weight })
 }
 
