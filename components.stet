@@ -5,8 +5,8 @@
 pub module
 
 import random
-import ./graphs { Graph }
-import ./thinknode { Algorithm, Node, Outcome, Report, Run }
+import ./graphs { Graph, UnknownNode }
+import ./thinknode { Algorithm, Change, Node, Outcome, Report, Run }
 
 fn step<Weight>(node: Node<Int, Weight>, inbox: [Int]) -> Outcome<Int, Int, Weight> {
   // It only names its neighbors, which is why a run can't fail.
@@ -16,7 +16,7 @@ fn step<Weight>(node: Node<Int, Weight>, inbox: [Int]) -> Outcome<Int, Int, Weig
   }
 
   smallest = min(node.state, inbox.min() else node.state)
-  is_news = node.round == 0 or smallest < node.state
+  is_news = node.was_woken or smallest < node.state
   Outcome { state: smallest, messages: if is_news { node.to_neighbors(smallest) } else { [] } }
 }
 
@@ -46,6 +46,52 @@ pub fn start_shuffled<Weight: Owned + Copy>(graph: Graph<Weight>) -> Run<Int, In
   rng.shuffle(edit marks)
 
   Run.new(graph.both_ways(), shuffled_algorithm(), node => marks[node])
+}
+
+// Adds a node with no edges to either kind of run, at any pause, and returns its number.
+pub fn add_node<Weight: Owned + Copy>(edit run: Run<Int, Int, Weight>) -> Int {
+  node = run.graph().node_count()
+  is_shuffled = run.algorithm.name == shuffled_algorithm<Weight>().name
+  state = if is_shuffled { late_mark(node) } else { Int(node) }
+  run.change([:add_node(state)]) catch _ { panic("the batch names no node") }
+  node
+}
+
+// The mark of a node that's added to a shuffled run is a 1, followed by the bits of its number in
+// reverse. So nodes that are added in a row aren't in order, and no two share a mark. It's also
+// above all that the run started with, so a new node doesn't make their components change theirs.
+fn late_mark(node: Size) -> Int {
+  var mark = 1
+  for bit in 0..u64(node).bit_width() { mark = 2 * mark + ((node >> bit) & 1) }
+  mark
+}
+
+// Joins two nodes in either kind of run, at any pause. The labels are right again once the run has
+// finished.
+pub fn add_edge<Weight: Owned + Copy>(
+  edit run: Run<Int, Int, Weight>,
+  from: Int,
+  to: Int,
+  take weight: Weight,
+) fails UnknownNode {
+  run.graph().check_ends(from, to)
+  var batch: List<Change<Int, Int, Weight>> = [
+    :add_edge(from, to, weight),
+    :add_edge(to, from, weight),
+  ]
+
+  // Waking both ends would do too, but then all of their neighbors would take a step.
+  (at_from, at_to) = (smallest_at(run, from), smallest_at(run, to))
+  if at_from < at_to { batch.push(:send(to, at_from)) }
+  if at_to < at_from { batch.push(:send(from, at_to)) }
+  run.change(batch) catch _ { panic("both ends exist") }
+}
+
+// This includes unread mail, so that a chain of new edges passes a number along without a round for
+// each.
+fn smallest_at<Weight: Owned + Copy>(run: Run<Int, Int, Weight>, node: Int) -> Int {
+  state = run.states()[node]
+  min(state, run.inbox(node).min() else state)
 }
 
 // Returns each node's label, from the report of a run that was set up here.

@@ -78,3 +78,9 @@ test "a shuffled run isn't loaded as one whose states are the labels" {
   saved = start_shuffled(Graph<()>.new(3)).save()
   expect Run.load(saved, algorithm<()>()) fails :other_algorithm(_)
 }
+
+test "no two late marks are alike, and each is above its node's number" {
+  marks = List.filled_by(70_000, node => late_mark(node))
+  expect Set.of(marks).size == marks.size
+  for node, mark in marks { expect mark > node }
+}

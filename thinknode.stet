@@ -151,7 +151,7 @@ pub Checkpoint<State: Bytes<For>, Message: Bytes<For>, Weight: Bytes<For>, Total
 
 // An algorithm at work on a graph. It's always between two rounds.
 pub type Run<State: Owned + Copy, Message: Owned + Copy, Weight: Owned + Copy = (), Total: Summable = ()> {
-  algorithm: Algorithm<State, Message, Weight, Total>,
+  pub readonly algorithm: Algorithm<State, Message, Weight, Total>,
   pub readonly checkpoint: Checkpoint<State, Message, Weight, Total>,
 }
 
