@@ -3,19 +3,22 @@
 import bytes
 import graph as reference
 import random
-import thinknode { Algorithm, Checkpoint, Letter, Node, Outcome, Run }
+import thinknode { Algorithm, Change, Checkpoint, Letter, Node, Outcome, Run }
 import thinknode/components
-import thinknode/graphs
+import thinknode/graphs { Graph }
 import thinknode/hops
 
 const node_count = 1_000_000
 
 data WrongAnswer { title: Text }
+data TooSlow { title: Text }
 
-fn timed(title: Str, is_right: fn() -> Bool) {
+fn timed(title: Str, is_right: fn() -> Bool, limit: Duration? = none) {
   started = Clock.monotonic()
   if not is_right() { fail WrongAnswer { title } }
-  Console.print("{title}: {(Clock.monotonic() - started).ms()} ms")
+  elapsed = Clock.monotonic() - started
+  Console.print("{title}: {elapsed.ms()} ms")
+  if limit is some(longest) and elapsed >= longest { fail TooSlow { title } }
 }
 
 fn label_random_graph() {
@@ -58,6 +61,17 @@ fn walk_long_path() {
 
     run.states() == List<Int?>.filled_by(node_count, node => node)
   })
+
+  // Nor must a batch look at those nodes, or at the million rounds.
+  timed("10,000 turns of adding to that path and playing on", () => {
+    for _ in 0..10_000 {
+      node = hops.add_node(edit run)
+      hops.add_edge(edit run, node - 1, node, ()) catch _ { return false }
+      run.play_on() catch _ { return false }
+    }
+
+    run.states()[1_009_999] == 1_009_999
+  }, limit: 1s)
 }
 
 // Every node writes to node 0, which drops its edge to each, and notes if they came in order.
@@ -98,10 +112,65 @@ fn save_busy_run() {
   })
 }
 
+fn add_inbox(node: Node<Int>, inbox: [Int]) -> Outcome<Int, Int> {
+  Outcome { state: node.state + inbox.sum() }
+}
+
+fn finished_sums(take graph: Graph) -> Run<Int, Int> {
+  var run = Run.new(graph, Algorithm { step: add_inbox }, _ => 0)
+  run.play_on()
+  run
+}
+
+fn wake_from_last_to_first() {
+  var run = finished_sums(Graph.new(node_count)), batch = List<Change<Int, Int>>()
+  for node in reverse 0..node_count { batch += [:wake(node), :send(node, 1)] }
+  timed("a batch that wakes and writes to every node, from last to first", () => {
+    run.change(batch) catch _ { return false }
+    true
+  }, limit: 5s)
+
+  timed("the round after that batch", () => {
+    run.play_on() catch _ { return false }
+    run.rounds().map(round => round.activity.steps) == [node_count, node_count]
+      and run.states().all(state => state == 1)
+  })
+}
+
+// The hubs take turns, so neither's changes are side by side in the batch.
+fn move_hub() {
+  var run =
+    finished_sums(graphs.from_pairs(node_count, List.filled_by(node_count, node => (0, node))))
+  var batch = List<Change<Int, Int>>()
+  for node in 0..node_count {
+    batch += [:remove_edges(0, node), :add_edge(1, node, ()), :send(0, 1), :wake_all]
+  }
+
+  timed("a batch that moves a hub's edges, and keeps waking every node", () => {
+    run.change(batch) catch _ { return false }
+    run.batch_activity().edges_removed == node_count and run.inbox(0).size == node_count
+  })
+}
+
+// A small batch mustn't go over all the mail, or all the nodes that are awake.
+fn change_busy_run() {
+  var run = Run.new(Graph<()>.new(node_count), Algorithm { step: add_inbox }, _ => 0)
+  timed("a million small batches before round 0", () => {
+    for node in reverse 0..node_count {
+      run.change([:send(node, 1), :add_node(0)]) catch _ { return false }
+    }
+
+    run.awake_nodes().size == 2 * node_count and run.inbox(0) == [1]
+  })
+}
+
 fn main() {
   label_random_graph()
   label_grid()
   walk_long_path()
   empty_hub()
   save_busy_run()
+  wake_from_last_to_first()
+  move_hub()
+  change_busy_run()
 }
