@@ -75,7 +75,7 @@ pub fn Graph.edges_from(self, node: Int) -> [Edge<Weight>] {
 // Adds a node with no edges, and returns its number.
 pub fn Graph.add_node(edit self) -> Int {
   claim result == (old self).node_count() and @node_count() == result + 1
-  claim @edges_from(result).is_empty()
+  claim @edges_from(result).is_empty() and @edge_count() == (old self).edge_count()
   claim every node in 0..result { identical(@edges_from(node), (old self).edges_from(node)) }
 
   @outgoing.push([])

@@ -100,7 +100,7 @@ fn Outbox.into_letters(take self) -> List<Letter<Message>> {
 }
 
 internal fn Outbox.into_mail(take self) -> Mail<Message> {
-  claim result.message_count() == (old self).size()
+  claim result.exact_count() == (old self).size()
   claim every node: Int { identical(result.inbox(node), (old self).held_for(node)) }
 
   var letters = @into_letters()
@@ -132,6 +132,14 @@ internal fn Mail.empty() -> Mail<Message> { Mail { recipients: [], messages: [] 
 
 // Puts a message after those that its node already has, or folds it into them.
 internal fn Mail.add(edit self, take letter: Letter<Message>, combiner: Combiner<Message>?) {
+  claim every node: Int {
+    if node == (old letter).to {
+      identical(@inbox(node), inbox_with((old self).inbox(node), (old letter).message, combiner))
+    } else {
+      identical(@inbox(node), (old self).inbox(node))
+    }
+  }
+
   if not @extended.has(letter.to) { @extended[letter.to] = @sent_in_round(letter.to) }
   edit inbox = @extended[letter.to]
   if combiner is some(combine) and edit inbox.last() is some(earlier) {
@@ -144,7 +152,9 @@ internal fn Mail.add(edit self, take letter: Letter<Message>, combiner: Combiner
 internal fn Mail.is_empty(self) -> Bool { @messages.is_empty() and @extended.is_empty() }
 
 internal fn Mail.message_count(self) -> Int {
-  @messages.size + @extended.map((node, inbox) => inbox.size - @sent_in_round(node).size).sum()
+  claim result == @exact_count()
+
+  @messages.size + @extended.keys().sum(node => @inbox(node).size - @sent_in_round(node).size)
 }
 
 internal fn Mail.inbox(self, node: Int) -> [Message] {
@@ -199,6 +209,19 @@ internal spec fn inbox_from<Message>(
   combined(addressed_to(sent, node), combiner)
 }
 
+// What an inbox should be after a batch sends it one more message.
+internal spec fn inbox_with<Message>(
+  inbox: [Message],
+  message: Message,
+  combiner: Combiner<Message>?,
+) -> [Message] {
+  claim result.size > 0
+
+  combine = combiner else return inbox + [message]
+  if inbox.is_empty() { return [message] }
+  inbox[..inbox.size - 1] + [combine(inbox[inbox.size - 1], message)]
+}
+
 internal spec fn Outbox.combiner(self) -> Combiner<Message>? {
   if self is :combined(_, combine) { combine } else { none }
 }
@@ -223,6 +246,13 @@ internal spec fn Outbox.held_with(self, letters: [Letter<Message>], node: Int) -
   opaque
   combined(@held_for(node) + addressed_to(letters, node), @combiner())
 }
+
+// This is `message_count` for the claims, which can't rely on code that might overflow.
+internal spec fn Mail.exact_count(self) -> Int {
+  @messages.size + @extended.keys().sum(node => @growth_of(node))
+}
+
+spec fn Mail.growth_of(self, node: Int) -> Int { @inbox(node).size - @sent_in_round(node).size }
 
 // How many messages these nodes' inboxes have in all.
 internal spec fn Mail.count_for(self, nodes: [Int]) -> Int { nodes.sum(node => @inbox(node).size) }

@@ -12,7 +12,8 @@ import ./envelope
 import ./graphs { Edge, Graph, UnknownNode }
 import ./hops
 import ./thinknode {
-  Algorithm, BadAddress, Checkpoint, LoadError, Names, Node, Outcome, Report, Run, SaveError,
+  Algorithm, BadAddress, BadChange, Change, Checkpoint, LoadError, Names, Node, Outcome, Report,
+  Run, SaveError,
 }
 import ./totals { Summable }
 
@@ -90,6 +91,11 @@ pub fn count_hops(graph: Graph<Int>, source: Int) -> List<Int?> fails UnknownNod
   hops.count(graph, source)
 }
 
+// This puts batches in the proof, for any combiner.
+pub fn change_any_run(edit run: AnyRun, take batch: List<Change<Int, Int, Int>>) fails BadChange {
+  run.change(batch)
+}
+
 type Ending = reported(Report<Int, Int, AnyTotal>) | failed(BadAddress)
 
 // Wherever a run is paused and resumed, and however often, it ends with the same report or the same
@@ -156,6 +162,8 @@ pub proof fn saving_changes_nothing(checkpoint: Checkpoint<Int, Int, Int, Int>) 
     bytes.try_decode<Checkpoint<Int, Int, Int, Int>>(bytes.encode(checkpoint)),
     some(checkpoint),
   )
+
+  maps_go_by_entries()
 }
 
 // A save is loaded by its own algorithm, and gives just the run that was saved.

@@ -125,7 +125,9 @@ fn Checkpoint.take_steps(
     spec sent = @sent_by(algorithm, due[..at])
     spec outbox = changes.outbox
     spec letters = outcome.messages
+    proof @one_more_contributor(algorithm, due, at, outcome)
     changes.add(id, outcome)
+    prove identical(changes.total, @total_from(algorithm, due[..at + 1]))
     proof @one_more_sender(algorithm, due, at)
 
     // The proof passes without this, but only by a much longer search.
@@ -172,12 +174,7 @@ fn Changes.add(edit self, id: Int, take outcome: Outcome<State, Message, Weight,
     identical(@edges, old @edges + [(id, (old outcome).edge_changes)])
   }
 
-  claim if (old outcome).contribution is some(amount) {
-    identical(@total, if old @total is some(sum) { sum_of(sum, amount) } else { amount })
-  } else {
-    identical(@total, old @total)
-  }
-
+  claim identical(@total, total_with(old @total, (old outcome).contribution))
   claim @activity.steps == old @activity.steps + 1
     and @activity.messages_sent == old @activity.messages_sent + (old outcome).messages.size
     and @activity.messages_delivered == old @activity.messages_delivered
@@ -216,7 +213,8 @@ fn Checkpoint.apply(edit self, take changes: Changes<State, Message, Weight, Tot
     (old changes).edges,
     @rounds[@rounds.size - 1].activity,
   )
-  claim @mail.message_count() == (old changes).outbox.size()
+  claim @mail.exact_count() == (old changes).outbox.size()
+  claim @woken.is_empty() and @batch_activity == old @batch_activity
   claim @states.size == old @states.size
   claim is_changed_by(old @graph, (old changes).edges, @graph)
   claim every node: Int {

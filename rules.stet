@@ -56,6 +56,14 @@ spec fn Checkpoint.edge_changes_of(
   if @outcome_of(algorithm, node) is some(outcome) { outcome.edge_changes } else { [] }
 }
 
+spec fn Checkpoint.contribution_of(
+  self,
+  algorithm: Algorithm<State, Message, Weight, Total>,
+  node: Int,
+) -> Total? {
+  if @outcome_of(algorithm, node) is some(outcome) { outcome.contribution } else { none }
+}
+
 // All that these nodes' steps send, by sender and then as sent.
 spec fn Checkpoint.sent_by(
   self,
@@ -74,7 +82,11 @@ spec fn Checkpoint.total_from(
 ) -> Total? {
   last = nodes.last() else return none
   earlier = @total_from(algorithm, nodes[..nodes.size - 1])
-  amount = @outcome_of(algorithm, last)?.contribution else return earlier
+  total_with(earlier, @contribution_of(algorithm, last))
+}
+
+spec fn total_with<Total: Summable>(earlier: Total?, contribution: Total?) -> Total? {
+  amount = contribution else return earlier
   sum = earlier else return amount
   sum_of(sum, amount)
 }

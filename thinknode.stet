@@ -5,13 +5,13 @@
 
 pub module
 
-part batches, rounds, rules, saving, proofs/rounds, proofs/thinknode
+part batch_rules, batches, rounds, rules, saving, proofs/batches, proofs/rounds, proofs/thinknode
 
 import bytes { Anywhere, Bytes }
 import ./ascending
 import ./envelope
 import ./graphs { Edge, EdgeChange, Graph, added_by, edges_after, removed_by }
-import ./mail { Combiner, Mail, Outbox, inbox_from }
+import ./mail { Combiner, Mail, Outbox, inbox_from, inbox_with }
 import ./totals { Summable }
 
 // A message, and the node that it's for: Letter { to, message }.
@@ -161,7 +161,8 @@ pub fn Run.new(
   take algorithm: Algorithm<State, Message, Weight, Total>,
   initial_state: fn(Int) -> State,
 ) -> Run<State, Message, Weight, Total> {
-  claim result.rounds().is_empty() and result.checkpoint.mail.message_count() == 0
+  claim result.rounds().is_empty() and result.checkpoint.mail.exact_count() == 0
+  claim result.batch_activity() == BatchActivity {}
   claim identical(result.graph(), old graph)
   claim result.awake_nodes() == range_list(0, (old graph).node_count())
   claim identical(result.algorithm, old algorithm)
@@ -189,6 +190,10 @@ pub fn Run.is_finished(self) -> Bool {
     == every node in 0..@states().size { not @awake_nodes().has(node) and @inbox(node).is_empty() }
 
   prove if @checkpoint.mail.recipients.first() is some(node) {
+    0 <= node < @states().size and not @inbox(node).is_empty()
+  }
+
+  prove if @checkpoint.mail.extended.keys().first() is some(node) {
     0 <= node < @states().size and not @inbox(node).is_empty()
   }
 
@@ -303,6 +308,10 @@ fn Run.play_round(edit self) fails BadAddress {
 
   claim identical(@algorithm, algorithm) and @states().size == before.states.size
 
+  // A node is only told once that it was woken.
+  claim if succeeds { @checkpoint.woken.is_empty() }
+  claim @batch_activity() == before.batch_activity
+
   // One round is recorded after the earlier ones. Its total adds up the steps' contributions.
   claim if succeeds {
     @rounds().last() is some(round)
@@ -359,9 +368,9 @@ fn Run.play_round(edit self) fails BadAddress {
   // Whatever the rules above come to, no message or edge appears or vanishes without being counted.
   claim if succeeds {
     activity = @rounds()[before.rounds.size].activity
-    activity.messages_delivered == before.mail.message_count()
+    activity.messages_delivered == before.mail.exact_count()
       and (algorithm.combine is not none
-        or @checkpoint.mail.message_count() == activity.messages_sent)
+        or @checkpoint.mail.exact_count() == activity.messages_sent)
       and @graph().edge_count()
         == before.graph.edge_count() + activity.edges_added - activity.edges_removed
   }

@@ -96,7 +96,8 @@ internal proof fn Outbox.posting_more(
 
 proof fn Mail.inboxes_below(self, end: Size) {
   require every node in @recipients { node >= 0 }
-  claim @count_for(range_list(0, end)) == @recipients.partition_point(recipient => recipient < end)
+  claim range_list(0, end).sum(node => @sent_in_round(node).size)
+    == @recipients.partition_point(recipient => recipient < end)
 
   if end > 0 {
     @inboxes_below(end - 1)
@@ -108,7 +109,26 @@ proof fn Mail.inboxes_below(self, end: Size) {
 // Each message is in the inbox of just one node.
 internal proof fn Mail.inboxes_add_up(self, node_count: Size) {
   require every node in @recipients { 0 <= node < node_count }
-  claim @count_for(range_list(0, node_count)) == @message_count()
+  require every node, _ in @extended { 0 <= node < node_count }
+  claim @count_for(range_list(0, node_count)) == @exact_count()
 
   @inboxes_below(node_count)
+  nodes = range_list(0, node_count)
+  grown = nodes.filter(node => @extended.has(node))
+  keys = @extended.keys().sorted()
+  prove every node: Int { keys.has(node) == @extended.has(node) }
+  prove every node: Int { grown.has(node) == @extended.has(node) }
+  prove every node in keys { grown.has(node) }
+  prove every node in grown { keys.has(node) }
+  same_members_sorted(keys, grown, (a, b) => a < b)
+  prove @extended.keys().sum(node => @growth_of(node)) == grown.sum(node => @growth_of(node))
+  prove grown.sum(node => @growth_of(node)) == nodes.sum(node => @growth_of(node))
+  @growth_adds_up(nodes)
+}
+
+proof fn Mail.growth_adds_up(self, nodes: [Int]) {
+  claim @count_for(nodes)
+    == nodes.sum(node => @sent_in_round(node).size) + nodes.sum(node => @growth_of(node))
+
+  if nodes.size > 0 { @growth_adds_up(nodes[..nodes.size - 1]) }
 }

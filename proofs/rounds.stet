@@ -44,7 +44,7 @@ spec fn Changes.have_counts_from(
 ) -> Bool {
   @activity.steps == nodes.size
     and @activity.messages_sent == checkpoint.count_sent(algorithm, nodes)
-    and @activity.messages_delivered == checkpoint.mail.message_count()
+    and @activity.messages_delivered == checkpoint.mail.exact_count()
     and @activity.edges_added == 0
     and @activity.edges_removed == 0
     and added_in(@edges) == checkpoint.count_added(algorithm, nodes)

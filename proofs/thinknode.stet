@@ -18,8 +18,24 @@ proof fn Checkpoint.one_more_sender(
     == @count_sent(algorithm, senders[..at]) + @letters_from(algorithm, senders[at]).size
 }
 
+proof fn Checkpoint.one_more_contributor(
+  self,
+  algorithm: Algorithm<State, Message, Weight, Total>,
+  nodes: [Int],
+  at: Int,
+  outcome: Outcome<State, Message, Weight, Total>,
+) {
+  require 0 <= at < nodes.size, identical(@outcome_of(algorithm, nodes[at]), some(outcome))
+  claim identical(
+    @total_from(algorithm, nodes[..at + 1]),
+    total_with(@total_from(algorithm, nodes[..at]), outcome.contribution),
+  )
+
+  prove nodes[..at + 1].last() == nodes[at] and nodes[..at + 1][..at] == nodes[..at]
+}
+
 proof fn Checkpoint.steppers_have_all_mail(self) {
-  claim @mail.count_for(@steppers()) == @mail.message_count()
+  claim @mail.count_for(@steppers()) == @mail.exact_count()
 
   @mail.inboxes_add_up(@graph.node_count())
 }
