@@ -244,6 +244,11 @@ internal spec fn Outbox.held_for(self, node: Int) -> [Message] {
 // What a node's inbox should be after these letters are posted.
 internal spec fn Outbox.held_with(self, letters: [Letter<Message>], node: Int) -> [Message] {
   opaque
+
+  claim if result.size > 0 {
+    @held_for(node).size > 0 or any letter in letters { letter.to == node }
+  }
+
   combined(@held_for(node) + addressed_to(letters, node), @combiner())
 }
 

@@ -113,6 +113,7 @@ fn Checkpoint.take_steps(
 
     outcome = @step_node(algorithm, id)
     prove identical(@outcome_of(algorithm, id), some(outcome))
+    proof @one_more_contributor(algorithm, due, at, id, outcome)
     if outcome.unknown_address(@graph) is some(to) {
       prove every node in 0..id { not @is_due(node) or due[..at].has(node) }
       fail BadAddress { round: @rounds.size, from: id, to }
@@ -125,7 +126,6 @@ fn Checkpoint.take_steps(
     spec sent = @sent_by(algorithm, due[..at])
     spec outbox = changes.outbox
     spec letters = outcome.messages
-    proof @one_more_contributor(algorithm, due, at, outcome)
     changes.add(id, outcome)
     prove identical(changes.total, @total_from(algorithm, due[..at + 1]))
     proof @one_more_sender(algorithm, due, at)

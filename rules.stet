@@ -34,7 +34,7 @@ fn Checkpoint.outcome_of(
     round: @rounds.size,
     node_count: @states.size,
     total: if @rounds.is_empty() { none } else { @rounds[@rounds.size - 1].total },
-    was_woken: @rounds.is_empty() or @woken.has(node),
+    was_woken: @rounds.is_empty() or ascending.has(@woken, node),
   }
 
   algorithm.step(view, @mail.inbox(node))

@@ -23,9 +23,12 @@ proof fn Checkpoint.one_more_contributor(
   algorithm: Algorithm<State, Message, Weight, Total>,
   nodes: [Int],
   at: Int,
+  node: Int,
   outcome: Outcome<State, Message, Weight, Total>,
 ) {
-  require 0 <= at < nodes.size, identical(@outcome_of(algorithm, nodes[at]), some(outcome))
+  require 0 <= at < nodes.size,
+    nodes[at] == node,
+    identical(@outcome_of(algorithm, node), some(outcome))
   claim identical(
     @total_from(algorithm, nodes[..at + 1]),
     total_with(@total_from(algorithm, nodes[..at]), outcome.contribution),
