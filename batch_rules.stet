@@ -78,6 +78,13 @@ spec fn inbox_after<State, Message, Weight>(
   last.next_inbox(node, inbox_after(node, inbox, batch[..batch.size - 1], combiner), combiner)
 }
 
+spec fn sent_to<State, Message, Weight>(
+  node: Int,
+  batch: [Change<State, Message, Weight>],
+) -> [Message] {
+  batch.flat_map(change => if change is :send(to, message) and to == node { [message] } else { [] })
+}
+
 // What the node's own step would ask for, to change its edges as this does.
 spec fn Change.edge_changes_at(self, node: Int) -> [EdgeChange<Weight>] {
   match self {

@@ -74,6 +74,19 @@ pub fn Run.change(edit self, take batch: List<Change<State, Message, Weight>>) f
     }
   }
 
+  // Whatever the rules above come to, a batch loses no pending message, and each of its own is
+  // there once, after those.
+  claim if succeeds and @algorithm.combine is none {
+    every node: Int {
+      identical(@inbox(node), before.mail.inbox(node) + sent_to(node, old batch))
+    }
+  }
+
+  // Nor is a run ever finished with a message unread, or a node that's yet to take its step.
+  claim if succeeds and @is_finished() {
+    every change in old batch { change is not (:add_node(_) | :send(_, _) | :wake(_)) }
+  }
+
   // The counts are the batch's, and no node or edge appears or vanishes without being counted.
   claim if succeeds {
     added = @batch_activity().edges_added - before.batch_activity.edges_added
@@ -89,6 +102,23 @@ pub fn Run.change(edit self, take batch: List<Change<State, Message, Weight>>) f
   woken = deferred.nodes_to_wake(@graph().node_count())
   @checkpoint.change_edges(deferred)
   @checkpoint.wake(woken)
+
+  prove every node: Int {
+    identical(
+      inbox_after(node, before.mail.inbox(node), old batch, none),
+      before.mail.inbox(node) + sent_to(node, old batch),
+    )
+  } by {
+    sending_appends(node, before.mail.inbox(node), old batch)
+  }
+
+  prove every at, change in old batch {
+    if change is (:add_node(_) | :send(_, _) | :wake(_)) { not @is_finished() }
+  } by {
+    node = change.named_nodes().first() else (node_count + nodes_added_by((old batch)[..at]))
+    leaves_work(old batch, at, node, node_count, before.mail.inbox(node), @algorithm.combine)
+    prove if change is (:add_node(_) | :send(_, _) | :wake(_)) { @checkpoint.is_due(node) }
+  }
 }
 
 fn check_batch<State, Message, Weight>(

@@ -50,6 +50,8 @@ pub fn start_shuffled<Weight: Owned + Copy>(graph: Graph<Weight>) -> Run<Int, In
 
 // Adds a node with no edges to either kind of run, at any pause, and returns its number.
 pub fn add_node<Weight: Owned + Copy>(edit run: Run<Int, Int, Weight>) -> Int {
+  claim result == (old run).graph().node_count() and run.graph().node_count() == result + 1
+
   node = run.graph().node_count()
   is_shuffled = run.algorithm.name == shuffled_algorithm<Weight>().name
   state = if is_shuffled { late_mark(node) } else { Int(node) }
@@ -74,6 +76,9 @@ pub fn add_edge<Weight: Owned + Copy>(
   to: Int,
   take weight: Weight,
 ) fails UnknownNode {
+  claim succeeds == ((old run).graph().has_node(from) and (old run).graph().has_node(to))
+  claim if fails { identical(run, old run) }
+
   run.graph().check_ends(from, to)
   var batch: List<Change<Int, Int, Weight>> = [
     :add_edge(from, to, weight),

@@ -47,6 +47,8 @@ pub fn start<Weight: Owned + Copy>(take graph: Graph<Weight>, source: Int) -> Ru
 
 // Adds a node with no edges, at any pause, and returns its number.
 pub fn add_node<Weight: Owned + Copy>(edit run: Run<Int?, Int, Weight>) -> Int {
+  claim result == (old run).graph().node_count() and run.graph().node_count() == result + 1
+
   node = run.graph().node_count()
   run.change([:add_node(none)]) catch _ { panic("the batch names no node") }
   node
@@ -59,6 +61,9 @@ pub fn add_edge<Weight: Owned + Copy>(
   to: Int,
   take weight: Weight,
 ) fails UnknownNode {
+  claim succeeds == ((old run).graph().has_node(from) and (old run).graph().has_node(to))
+  claim if fails { identical(run, old run) }
+
   run.graph().check_ends(from, to)
   var batch: List<Change<Int?, Int, Weight>> = [:add_edge(from, to, weight)]
 

@@ -83,12 +83,23 @@ pub fn start_from_tables(
   Run.new(graph, algorithm, node => states.get(node) else 0)
 }
 
-// These two put the examples in this proof. Otherwise they're proved as a program of their own,
+// These put the examples in this proof. Otherwise they're proved as a program of their own,
 // which never calls `advance`, and so reports its invariants as not proved.
 pub fn label_components(graph: Graph<Int>) -> List<Int> { components.label(graph) }
 
 pub fn count_hops(graph: Graph<Int>, source: Int) -> List<Int?> fails UnknownNode {
   hops.count(graph, source)
+}
+
+pub fn grow_components(edit run: Run<Int, Int, Int>, from: Int, to: Int, weight: Int)
+    fails UnknownNode {
+  _ = components.add_node(edit run)
+  components.add_edge(edit run, from, to, weight)
+}
+
+pub fn grow_hops(edit run: Run<Int?, Int, Int>, from: Int, to: Int, weight: Int) fails UnknownNode {
+  _ = hops.add_node(edit run)
+  hops.add_edge(edit run, from, to, weight)
 }
 
 // This puts batches in the proof, for any combiner.

@@ -1,4 +1,4 @@
-// What holds partway through a batch, as definitions for the helpers' claims in batches.stet.
+// What holds partway through a batch, and the lemmas behind the claims in batches.stet.
 
 part of thinknode
 
@@ -56,4 +56,37 @@ spec fn Checkpoint.is_partway(
       deferred.wakes(node, @graph.node_count())
         == is_woken_by(changes, node, before.graph.node_count())
     }
+}
+
+proof fn sending_appends<State, Message, Weight>(
+  node: Int,
+  inbox: [Message],
+  batch: [Change<State, Message, Weight>],
+) {
+  claim identical(inbox_after(node, inbox, batch, none), inbox + sent_to(node, batch))
+
+  if batch.size > 0 { sending_appends(node, inbox, batch[..batch.size - 1]) }
+}
+
+// No later change takes back a message, or puts a node to sleep.
+proof fn leaves_work<State, Message, Weight>(
+  batch: [Change<State, Message, Weight>],
+  at: Int,
+  node: Int,
+  node_count: Int,
+  inbox: [Message],
+  combiner: Combiner<Message>?,
+) {
+  require 0 <= at < batch.size
+  claim if batch[at] is :send(to, _) and to == node {
+    inbox_after(node, inbox, batch, combiner).size > 0
+  }
+
+  claim if batch[at].wakes(node, node_count + nodes_added_by(batch[..at])) {
+    is_woken_by(batch, node, node_count)
+  }
+
+  if at < batch.size - 1 {
+    leaves_work(batch[..batch.size - 1], at, node, node_count, inbox, combiner)
+  }
 }
