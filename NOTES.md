@@ -31,5 +31,6 @@
 - A batch counts each edge that it removes, even one that it added, and each message that it sends, even one that's combined.
 - A graph with no nodes is finished before any round, and advancing a finished run does nothing.
 - A component's label is its smallest node, whichever way the edges point. Hops follow the edges' direction, and an unreachable node has no count.
+- A hop count takes any offer that's lower than its own, so a starting count that a caller gives `hops.algorithm()` can be lowered too.
 - A save doesn't record its types, so under the right name it loads as any that its bytes can be read as, such as F64s for F32s.
 - The examples' names are "thinknode/hops 1", "thinknode/components 1" and "thinknode/components shuffled 1". Changing one turns away its users' saves.

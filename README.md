@@ -1,6 +1,6 @@
 # Think Like a Node
 
-A Stet package for graph algorithms that are written from the view of one node. You write a step function, which takes a node and its inbox, and returns a new state, messages and edge changes. The package runs it in synchronized rounds, wakes only the nodes that have something to do, and returns the final states and activity counts.
+A Stet package for graph algorithms that are written from the view of one node. You write a step function, which takes a node and its inbox, and returns a new state, messages and edge changes. The package runs it in synchronized rounds, wakes only the nodes that have something to do, and returns the final states and activity counts. Between rounds, you can change a run and carry on.
 
 ## Start here
 Add this folder to your program with `stet add PATH/TO/THIS/FOLDER me/thinknode`.
@@ -14,7 +14,7 @@ import me/thinknode/hops
 // Each node learns the highest score of any node that leads to it.
 fn spread_highest(node: Node<Int>, inbox: [Int]) -> Outcome<Int, Int> {
   highest = max(node.state, inbox.max() else node.state)
-  is_news = node.round == 0 or highest > node.state
+  is_news = node.was_woken or highest > node.state
   Outcome { state: highest, messages: if is_news { node.to_neighbors(highest) } else { [] } }
 }
 
@@ -46,7 +46,7 @@ Nodes are numbered from 0, and edges go one way. Make a graph with `graphs.from_
 ## Steps
 A step is a named function from a `Node<State, Weight, Total>` and an inbox to an `Outcome<State, Message, Weight, Total>`. Leave out `Weight` and `Total` if you use neither, or write `()` for one. To give a step a setting, store it with the function, as in `step: my_step(_, _, damping)`. A step can't fail or use ports, so it reports trouble in its state or its total.
 
-A Node has `id`, `state`, `edges`, `round` (from 0), `node_count` and `total`. An Outcome has:
+A Node has `id`, `state`, `edges`, `round` (from 0), `node_count`, `total` and `was_woken`. That's true in round 0, and in the first round completed after a batch woke the node, even if it was already awake. Mail and staying awake don't count. An Outcome has:
 
 | Field | What it does |
 |-|-|
@@ -54,11 +54,11 @@ A Node has `id`, `state`, `edges`, `round` (from 0), `node_count` and `total`. A
 | `messages` | Sends each `Letter { to, message }` to any node. `node.to_neighbors(message)` makes one for each edge. |
 | `edge_changes` | Changes the node's own edges, in order. `:add(Edge { to, weight })` adds one, and `:remove(to)` removes all that go to that node. |
 | `contribution` | Adds to this round's total, which the next round sees as `node.total`. That's none if no step contributed. |
-| `stays_awake` | Asks for a step in the next round. Otherwise the node sleeps until it gets mail. |
+| `stays_awake` | Asks for a step in the next round. Otherwise the node sleeps until it gets mail or a batch wakes it. |
 
 Every node takes a step in round 0. Nothing that a step does is seen until the next round.
 
-- **Inboxes** are in order of the sender's number, and then as sent. If you need the sender, put it in the message.
+- **Inboxes** are in order of the sender's number, and then as sent. Batches' messages come last. If you need the sender, put it in the message.
 - **With `combine`,** a node's messages are folded into one, from first to last.
 - **A total** can be an Int or an F64, which is summed in order of node. For several totals, or a largest value, make a record `totals.Summable` by giving it an `add`, which adds a later contribution to it in place.
 
@@ -82,14 +82,79 @@ If your total still has a `plus(self, other)`, rewrite it as `add(edit self, oth
 | `Run.new(graph, algorithm, initial_state)` | Sets up a run, paused before round 0. |
 | `advance(round_count = 1)` | Plays that many rounds and pauses, or stops early if the run finishes. |
 | `is_finished()` | Says whether every node sleeps and no message is pending. |
-| `finish()` | Plays to the end, and returns a Report of the `states`, `graph` and `rounds`. If your algorithm may never settle, call `advance(limit)` and check `is_finished()` first. |
-| `states()`, `graph()`, `rounds()`, `awake_nodes()`, `inbox(node)` | Look inside a paused run. |
+| `play_on()` | Plays until the run is finished. If your algorithm may never settle, call `advance(limit)` and check `is_finished()` instead. |
+| `report()` | Returns a Report of the `states`, `graph`, `rounds` and `batch_activity` so far, at any pause. It's a copy. |
+| `finish()` | Plays on, and turns the run into its Report with no copy. If you'll use the run again, call `play_on()`. |
+| `change(batch)` | Makes a list of changes (see Changing a run). |
+| `states()`, `graph()`, `rounds()`, `batch_activity()`, `awake_nodes()`, `inbox(node)` | Look inside a paused run. |
 | `save()`, `Run.load(saved, algorithm)` | Turn a run into bytes, and back (see Saving). |
 | `Run.resume(checkpoint, algorithm)` | Carries on from a `run.checkpoint`. Pass the algorithm that it came from. |
 
 Each of the `rounds` has its `total` and its `activity`: the steps taken, messages sent and delivered, and edges added and removed. `report.activity()` adds them up.
 
 If a step names a node that doesn't exist, the call fails with a `BadAddress`, and that whole round is left unplayed. An `advance` of several rounds keeps those before it.
+
+## Changing a run
+`run.change(batch)` makes a list of `Change<State, Message, Weight>`, in order. Call it at any pause: before round 0, between rounds, after a round that failed, or once the run is finished. A finished run that now has an awake node or mail goes on with the next round number.
+
+| Change | What it does |
+|-|-|
+| `:add_node(state)` | Adds a node with the next number and no edges, and wakes it. Later changes can name it. |
+| `:add_edge(from, to, weight)` | Adds an edge, and wakes nothing. |
+| `:remove_edges(from, to)` | Removes every edge from one node to the other, and wakes nothing. |
+| `:set_state(node, state)` | Replaces a state, and wakes nothing. |
+| `:send(node, message)` | Puts a message after the node's pending mail. A combiner folds it in last. |
+| `:wake(node)`, `:wake_all` | Gives a step in the next round, with `was_woken` set. Waking twice is the same as once. |
+
+If a change names a node that doesn't exist by then, the whole batch is refused with a `BadChange`, which has the first such change's `position`, from 0, and that `node`. An edge's start is checked before its end.
+
+A batch isn't a round, so the next round still sees the last one's total. `batch_activity` counts the nodes added, edges added, edges removed and messages sent by all batches. Those messages count as delivered in the round that reads them.
+
+### A growing graph
+This goes on from the `graph`, `scores` and `algorithm` at the top of this page.
+
+```stet
+var run = Run.new(graph, algorithm, node => scores[node])
+run.play_on()
+run.change([:add_edge(2, 3, ()), :add_node(5), :add_edge(3, 4, ()), :wake(2)])
+run.play_on()
+Console.print("{run.states()}")  // [9, 9, 9, 9, 9]
+```
+
+The examples have their own `add_node` and `add_edge`, for a run from `hops.start`, `components.start` or `components.start_shuffled`. After those, at any pause, the run ends with the same counts or labels as a fresh one on the grown graph, and only the nodes that the news reaches take extra steps. `add_edge` refuses an end that doesn't exist with an `UnknownNode`, and changes nothing. **The examples don't repair their answers after any other change,** such as a removal, so start a fresh run then.
+
+```stet
+var labeling = components.start_shuffled(graph)
+labeling.play_on()
+added = components.add_node(edit labeling)
+components.add_edge(edit labeling, added, 3, ())  // () is the edge's weight.
+labeling.play_on()
+Console.print("{components.labels_from(labeling.report())}")  // [0, 0, 0, 3, 3]
+```
+
+### A job in two phases
+Let the first phase finish, and wake the nodes for the second. None has to stay awake to wait for it. For more phases, say which is next in a message or a state.
+
+```stet
+// First the highest scores spread. Then, when it's woken, each node adds its score to the total.
+fn spread_then_sum(node: Node<Int, (), Int>, inbox: [Int]) -> Outcome<Int, Int, (), Int> {
+  if node.was_woken and node.round > 0 {
+    return Outcome { state: node.state, contribution: node.state }
+  }
+
+  highest = max(node.state, inbox.max() else node.state)
+  is_news = node.round == 0 or highest > node.state
+  Outcome { state: highest, messages: if is_news { node.to_neighbors(highest) } else { [] } }
+}
+```
+
+```stet
+var job = Run.new(graph, Algorithm { step: spread_then_sum }, node => scores[node])
+job.play_on()
+job.change([:wake_all])
+job.play_on()
+Console.print("{job.rounds().last()?.total else 0}")  // 30
+```
 
 ## Saving
 To pause for longer than the program runs, give the algorithm a `name`, which is any text but the empty one. The examples have their own. Your own types need to be `Bytes`, with no field skipped.
@@ -125,10 +190,14 @@ There are two limits:
 
 A checkpoint that was saved as `bytes.encode(run.checkpoint)` still opens with `bytes.try_decode<Checkpoint<State, Message, Weight, Total>>(saved)`, for `Run.resume`. That way has neither check, and `Run.load` refuses its bytes as damaged.
 
+Saves and checkpoints from before the package had batches open as runs that have had none, but that version can't read today's. If you had run `stet accept` on a checkpoint and Stet says that it can't compare the saved types, run the `stet accept … saved:same` that it suggests. A pattern that lists every field of a Node or a Report now needs the new field too, or `..`.
+
 ## Speed
 A run uses one core. A round's cost depends on its steps and messages, and not on the nodes that sleep, though removing edges takes a pass over that node's edges. With a million nodes, labeling a random graph of three million edges took about 6 s, labeling a grid took 4 s, and counting hops along a path, in a million rounds, took 0.1 s. Saving a run in which every node had mail took about 20 ms, and loading it 30 ms.
 
 A round copies neither the algorithm's settings nor the total that its steps are shown. A total is added up in place, so its time grows in step with its contributions. But a step returns a whole new state, and `combine` returns a new message. So a large state is copied at each of its node's steps, and a combined message that grows may be copied for each thing that's added to it.
+
+A batch's cost depends on its changes, in any order, and not on past rounds, or on the sleeping nodes and the mail that it leaves alone. Waking a million nodes and writing to each took 0.1 s, and 10,000 turns of adding to a path of a million and playing on took 3 ms in all. Two things are paid for once in each batch, so put many such changes in one. Removing edges takes a pass over that node's edges. Waking a node shifts the awake nodes that have higher numbers, so 100,000 batches that each woke one node, from last to first with no round between them, took 1 s. `report()` copies the whole run, so look at `states()` between small changes.
 
 `components.label` shuffles the nodes' numbers for its run, so that an orderly numbering doesn't slow it down. `components.start` can't, since its states are the labels. On a long path or a grid that's numbered in order, most of its nodes change their label in every round, so a path of 20,000 nodes or a grid of 500 by 500 takes it about 13 s. For a labeling that's as quick as `label` and can be paused, use `start_shuffled`. Its states aren't the labels, so end with `labels_from`.
 
@@ -144,7 +213,7 @@ labels = components.labels_from(loaded.finish())
 ## What's proved
 **A round** (the claims of `Run.play_round`, in the terms of rules.stet)
 - Each inbox has exactly the messages that the round sent to that node, once each, by sender and then as sent. With a combiner, it has their fold.
-- A node that's awake or has mail gets the state and the sleep that its step asks for, given its inbox and the run as it was before the round. Any other node keeps its state and stays asleep.
+- A node that's awake or has mail gets the state and the sleep that its step asks for, given its inbox and the run as it was before the round. It's told that it was woken exactly in round 0, or if a batch has woken it since the last round. Any other node keeps its state and stays asleep.
 - A node's edges are what its step's changes make of them, taken one at a time. No other edge changes.
 - The round's total is its contributions, added by the total's `add` in order of node, or none if there aren't any. That's what the next round's steps see.
 - Its activity counts exactly the steps taken, the messages sent and delivered, and the edges added and removed. Earlier rounds' records don't change, and `report.activity()` is the sum of them all.
@@ -153,13 +222,21 @@ labels = components.labels_from(loaded.finish())
 
 **A run**
 - It starts with the given graph and states, every node awake and no mail.
-- `is_finished()` is true exactly when every node sleeps and no message is pending, and `finish()` reports only on a finished run.
+- `is_finished()` is true exactly when every node sleeps and no message is pending, and `play_on()` and `finish()` only succeed with a finished run. A report has just what its run has.
 - `advance` plays that many rounds, unless the run finishes first. If it fails, the run is paused just before the round that failed.
 - However a run is paused and resumed from its checkpoint, it ends as it does without pauses: with the same report, or with the same bad address. An `advance` only fails with that address, and trying again doesn't change the ending. This takes both runs to come to an end.
 - A checkpoint whose states, messages, weights and totals are Ints is read back from bytes just as it was.
 
+**A batch** (the claims of `Run.change`, in the terms of batch_rules.stet)
+- It's refused exactly when a change names a node that doesn't exist by then. It then gives the first such change and node, and changes nothing.
+- Otherwise the states, the edges, the inboxes, and which nodes are awake and woken, are as its changes would leave them one at a time. No round's record changes.
+- Without a combiner, each inbox has what it had, and then the batch's messages for that node, once each and in order. With one, they're folded in last.
+- It never leaves a run finished if it adds a node, sends a message or wakes a node by its number.
+- The nodes and edges that it adds and the messages that it sends are counted exactly, and the number of edges changes by those added less those removed. A round leaves those counts alone.
+- The examples' `add_node` returns the new node's number. Their `add_edge` fails exactly when an end doesn't exist, and then changes nothing.
+
 **A save** (proved.stet)
-- Loading what `save` returned, with the same algorithm, gives exactly the run that was saved.
+- Loading what `save` returned, with the same algorithm, gives exactly the run that was saved, whatever batches it has had.
 - A save with any one byte changed, or that's cut short or added to, is refused as damaged by every algorithm that has a name.
 - A whole save is refused under any other name, and the failure gives both names. An algorithm with no name is refused by both calls.
 - Loading never panics, whatever the bytes.
@@ -168,9 +245,9 @@ labels = components.labels_from(loaded.finish())
 
 **Where the proofs stop**
 - They're checked for the package's own algorithms, and for stand-ins over Ints (proved.stet). Those look up their answers in arbitrary tables: the step by all that it's shown, and the combiner, the total's `add` and the initial states by their arguments. They aren't repeated for your types or functions.
-- They're about calls that return or fail. They don't say that a run ends or that its rounds never panic, and say nothing of a round in which a step panics.
+- They're about calls that return or fail. They don't say that a run ends or that its rounds and batches never panic, and say nothing of one in which a step or a combiner panics.
 - `Run.resume` has to be given the algorithm that its checkpoint came from, and doesn't check that. `Run.load` checks only the name.
 
-**Only tested:** the answers of the two examples, which are compared with Stet's graph library; the `add` of Int and F64; that `save` accepts a named algorithm's run; saving and loading types other than the stand-ins'; refusing a save of other types; and refusing a bare checkpoint that's cut short. A plain model of the spec also checks whole runs, including those that fail, and a script checks graphs of a million nodes. Nothing about speed is proved, but tests check that a large setting, total, weight or sleeping state doesn't slow a round, and that a total that grows is added up quickly.
+**Only tested:** the answers of the two examples, which are compared with Stet's graph library, and after additions with a fresh run; which nodes take steps after an addition; opening an earlier version's saves; the `add` of Int and F64; that `save` accepts a named algorithm's run; saving and loading types other than the stand-ins'; refusing a save of other types; and refusing a bare checkpoint that's cut short. A plain model of the spec also checks whole runs, including those that fail and those that mix batches with rounds and saves, and a script checks graphs of a million nodes. Nothing about speed is proved, but tests check that a large setting, total, weight or sleeping state doesn't slow a round, and that a total that grows is added up quickly.
 
-**Checked at run time:** a change to several bytes of a save is left to its checksum, which misses about one in 2^64. A bare checkpoint is refused when it's read if it names a node that its graph doesn't have, has the wrong number of states, or has its mail or its awake nodes out of order. Other damage to one isn't noticed. A name that turns out to be empty panics, so use `AlgorithmName.of(text)`, which gives none, for text from outside. An Int total panics if it overflows, even partway through a sum that would fit. So does `edges_from` for a node that doesn't exist. The examples would panic on a bad address, though each one's step is proved to name only its node's neighbors.
+**Checked at run time:** a change to several bytes of a save is left to its checksum, which misses about one in 2^64. A bare checkpoint is refused when it's read if it names a node that its graph doesn't have, has the wrong number of states, or has its mail or its awake or woken nodes out of order. Other damage to one isn't noticed. A name that turns out to be empty panics, so use `AlgorithmName.of(text)`, which gives none, for text from outside. An Int total panics if it overflows, even partway through a sum that would fit. So does `edges_from` for a node that doesn't exist. The examples would panic on a bad address, though each one's step is proved to name only its node's neighbors.

@@ -82,7 +82,7 @@ test "edges are added and removed in the order given, and that wakes nothing" {
   expect run.batch_activity() == BatchActivity { edges_added: 5, edges_removed: 2 }
 }
 
-// This is README.md's first run, with being woken as news.
+// This is README.md's first step.
 fn spread_highest(node: Node<Int>, inbox: [Int]) -> Outcome<Int, Int> {
   highest = max(node.state, inbox.max() else node.state)
   is_news = node.was_woken or highest > node.state
@@ -190,4 +190,24 @@ test "batches' messages come after the steps', in order, and are delivered by th
     Activity { steps: 3, messages_sent: 2 },
     Activity { steps: 1, messages_delivered: if combines { 1 } else { 5 } },
   ]
+}
+
+// First the highest scores spread. Then, when it's woken, each node adds its score to the total.
+fn spread_then_sum(node: Node<Int, (), Int>, inbox: [Int]) -> Outcome<Int, Int, (), Int> {
+  if node.was_woken and node.round > 0 {
+    return Outcome { state: node.state, contribution: node.state }
+  }
+
+  highest = max(node.state, inbox.max() else node.state)
+  is_news = node.round == 0 or highest > node.state
+  Outcome { state: highest, messages: if is_news { node.to_neighbors(highest) } else { [] } }
+}
+
+test "README.md's job in two phases takes no steps to wait for the second" {
+  graph = graphs.from_pairs(4, [(0, 1), (1, 2)])
+  var job = Run.new(graph, Algorithm { step: spread_then_sum }, node => [9, 1, 2, 3][node])
+  job.play_on()
+  job.change([:wake_all])
+  job.play_on()
+  expect job.rounds().last()?.total == 30 and job.report().activity().steps == 7 + 4
 }

@@ -45,7 +45,7 @@ test "saving and loading change neither in long runs" {
   expect_saving_is_harmless(erratic.each_long_setup())
 }
 
-// This is README.md's first algorithm.
+// This is README.md's first algorithm, as it was written before `was_woken`.
 fn spread_highest(node: Node<Int>, inbox: [Int]) -> Outcome<Int, Int> {
   highest = max(node.state, inbox.max() else node.state)
   is_news = node.round == 0 or highest > node.state
