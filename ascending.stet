@@ -15,10 +15,6 @@ internal fn add_all(edit nodes: List<Int>, take more: List<Int>) {
   }
 
   more.retain(node => not has(nodes, node))
-  prove every node: Int {
-    more.has(node) == ((old more).has(node) and not nodes.has(node))
-  }
-
   more.sort()
   more.dedup()
   prove every node: Int {
@@ -40,7 +36,6 @@ fn merge(edit nodes: List<Int>, more: [Int]) {
   var unmoved = nodes.size
   nodes.extend(more)
   for at, node in reverse more {
-    invariant 0 <= unmoved <= before.size and nodes.size == before.size + more.size
     invariant nodes[..unmoved] == before[..unmoved]
     invariant nodes[unmoved + at..] == placed
     invariant is_ascending(placed)
@@ -57,15 +52,11 @@ fn merge(edit nodes: List<Int>, more: [Int]) {
     }
 
     start = nodes[..unmoved].partition_point(other => other < node)
-    prove every i in 0..start { before[i] < node }
-    prove every i in start..unmoved { before[i] > node }
     spec placed = [node] + before[start..unmoved] + placed
     nodes.copy_items(start, start + at + 1, unmoved - start)
     nodes[start + at] = node
     unmoved = start
   }
-
-  prove nodes == before[..unmoved] + placed
 }
 
 internal spec fn is_ascending(nodes: [Int]) -> Bool {

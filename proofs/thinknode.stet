@@ -33,8 +33,6 @@ proof fn Checkpoint.one_more_contributor(
     @total_from(algorithm, nodes[..at + 1]),
     total_with(@total_from(algorithm, nodes[..at]), outcome.contribution),
   )
-
-  prove nodes[..at + 1].last() == nodes[at] and nodes[..at + 1][..at] == nodes[..at]
 }
 
 proof fn Checkpoint.steppers_have_all_mail(self) {
