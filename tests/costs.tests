@@ -104,3 +104,13 @@ test "a large value slows no round that leaves it alone, wherever the run keeps 
   report = run.finish()
   expect report.rounds.size == path_length and report.rounds[1].activity.steps == path_length
 }
+
+test "a large value slows no batch that leaves it alone, wherever the run keeps it" {
+  var run = start_loaded(each(Place.all))
+  run.advance()
+  for _ in 0..path_length {
+    run.change([:add_node(Load {}), :add_edge(0, 0, Load {}), :remove_edges(0, 0), :send(1, 0)])
+  }
+
+  expect run.batch_activity().edges_removed == path_length and run.inbox(1) == [0]
+}
