@@ -1,7 +1,7 @@
 # Notes
 
 ## Open questions about the spec
-- **May a batch pay for nodes that are already awake?** The ticket only rules out past rounds and sleeping nodes. Here `awake_nodes()` still lends an ascending list at no cost, so a batch that wakes a node shifts the higher numbers in that list, and in the list of woken nodes, by one block copy each.
+None.
 
 ## Rules that must always hold
 1. A message arrives exactly once, at the node it was sent to, in the round after it was sent. If it's combined, it counts exactly once in the combined message.
@@ -14,13 +14,17 @@
 8. `Run.load` never gives a run from a save with a changed byte, a missing or added end, or another algorithm's name, and never panics on one.
 9. A batch has exactly the effect of its changes made one at a time, or is refused and has none. It changes no round's record.
 10. A step is told that its node was woken in round 0, and in the first round completed after a batch woke or added it, and at no other time.
-11. A batch doesn't pay for past rounds, or for sleeping nodes that it leaves alone, even if they have mail. Its time grows about in step with its changes, whatever their order.
+11. A batch doesn't pay for past rounds, or for sleeping nodes that it leaves alone, even if they have mail. Its time grows about in step with its changes, whatever their order, though one that wakes a node may pay for the nodes that are already awake.
 12. A run that's grown by an example's calls ends with the answers of a fresh run on the grown graph.
-13. Saves and checkpoints from before batches still open, as runs that have had none.
+13. Saves and checkpoints from before batches still open, as runs that have had none. Those from before `keep_rounds` open as runs that have dropped nothing.
+14. The records that `keep_rounds` leaves are exactly the latest ones, unchanged and in order.
+15. A report's summed activity counts every round exactly once, however often records are dropped.
+16. Dropping records, even all of them, changes nothing that a step sees, and no result but the records. Rounds keep their numbers, and the next one still sees the last one's total.
+17. A run that's trimmed regularly doesn't grow with its rounds, in memory or in its saves.
 
 ## Other rules
 - A step changes only the edges that leave its own node. It can't add or remove nodes.
-- A total is summed in one round, and seen only in the next. The report keeps each round's.
+- A total is summed in one round, and seen only in the next. The report keeps each round's, until its record is dropped.
 - A step and a combiner return new values, and change nothing in place.
 - An Int total that overflows panics.
 - A sleeping node only takes a step if it has mail or a batch wakes it. An edge change, a new state or a total doesn't wake it, or keep a run going.
