@@ -1,6 +1,7 @@
-// Saves that the package wrote before it had batches. Users keep theirs, so don't rewrite these.
+// Saves that earlier versions of the package wrote. Users keep theirs, so don't rewrite these.
+import bytes
 import codec
-import thinknode { Run }
+import thinknode { Checkpoint, Run }
 import thinknode/components
 import thinknode/graphs { Graph }
 import thinknode/hops
@@ -15,7 +16,7 @@ fn from_hex(lines: [Str]) -> List<u8> {
   codec.from_hex(lines.join("")) else panic("that isn't hex")
 }
 
-// These count hops from node 0 on the path.
+// The first four are from before batches. These two count hops from node 0 on the path.
 pub const unplayed_hops: List<u8> = from_hex([
   "7468696e6b6e6f317700000000000000a2176e000eed00e9507468696e6b6e6f64652f686f7073203185be092d3d",
   "ed803fbfcce3820021b64540406600e0e0e0e0e06081e64d66a102610a19ce0160a102610a19ce0260a102610a19",
@@ -58,4 +59,33 @@ test "an old labeling loads as the run that the same calls make today" {
   shuffled.advance()
   expect Run.load(labeling, components.algorithm<()>()).save() == plain.save()
   expect Run.load(shuffled_labeling, components.shuffled_algorithm<()>()).save() == shuffled.save()
+}
+
+// These are from after batches, and before records could be dropped.
+pub const later_hops_after_five_rounds: List<u8> = from_hex([
+  "7468696e6b6e6f31e200000000000000603df257b03ea44f507468696e6b6e6f64652f686f7073203187be099a31",
+  "2d3ded80a0893fbfcce3830021b645ed7d410541056040660001020304e0a502c5702d96854947e398019d87b44c",
+  "ca0100060000e0854947e398019d87b44cca0100010100e0854947e398019d87b44cca0100010100e0854947e398",
+  "019d87b44cca0100010100e0854947e398019d87b44cca0100010100e0844947e3984cca55d30000000081e64d66",
+  "a102610a19ce0160a102610a19ce0260a102610a19ce0360a102610a19ce0460a102610a19ce05606040",
+])
+
+// That run's bare checkpoint, once it has gained a node and an edge to it from node 0.
+const grown_hops_checkpoint: List<u8> = from_hex([
+  "87be099a312d3ded80a0893fbfcce3830021b645ed7d41054105620641014106670001020304e0e0a502c5702d96",
+  "854947e398019d87b44cca0100060000e0854947e398019d87b44cca0100010100e0854947e398019d87b44cca01",
+  "00010100e0854947e398019d87b44cca0100010100e0854947e398019d87b44cca0100010100e0844947e3984cca",
+  "55d30101000181e64d67a202610a19ce01600660a102610a19ce0260a102610a19ce0360a102610a19ce0460a102",
+  "610a19ce056060604106",
+])
+
+test "a later save and checkpoint open as the runs that the same calls make today" {
+  var run = hops.start(path(), 0)
+  run.advance(5)
+  expect Run.load(later_hops_after_five_rounds, hops.algorithm<()>()).save() == run.save()
+
+  node = hops.add_node(edit run)
+  hops.add_edge(edit run, 0, node, ())
+  checkpoint = try bytes.try_decode<Checkpoint<Int?, Int>>(grown_hops_checkpoint)
+  expect Run.resume(checkpoint, hops.algorithm()).save() == run.save()
 }
