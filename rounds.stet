@@ -29,11 +29,13 @@ fn Checkpoint.due_nodes(self) -> List<Int> {
   nodes
 }
 
+fn Checkpoint.next_round_number(self) -> Int { @rounds_dropped + @rounds.size }
+
 // Lends the previous round's total, which `@rounds.last()?.total` would copy.
 fn Checkpoint.last_total(self) -> read Total? {
-  claim identical(result, if @rounds.is_empty() { none } else { @rounds[@rounds.size - 1].total })
+  claim identical(result, @previous_total())
 
-  round = try @rounds.last()
+  round = @rounds.last() else return @dropped_total
   round.total
 }
 
@@ -48,10 +50,10 @@ fn Checkpoint.step_node(
     id,
     state: @states[id],
     edges: @graph.edges_from(id),
-    round: @rounds.size,
+    round: @next_round_number(),
     node_count: @graph.node_count(),
     total: @last_total(),
-    was_woken: @rounds.is_empty() or ascending.has(@woken, id),
+    was_woken: @next_round_number() == 0 or ascending.has(@woken, id),
   }
 
   algorithm.step(node, @mail.inbox(id))
@@ -116,7 +118,7 @@ fn Checkpoint.take_steps(
     proof @one_more_contributor(algorithm, due, at, id, outcome)
     if outcome.unknown_address(@graph) is some(to) {
       prove every node in 0..id { not @is_due(node) or due[..at].has(node) }
-      fail BadAddress { round: @rounds.size, from: id, to }
+      fail BadAddress { round: @next_round_number(), from: id, to }
     }
 
     prove every node in changes.awake { node < id }
@@ -237,6 +239,7 @@ fn Checkpoint.apply(edit self, take changes: Changes<State, Message, Weight, Tot
   @woken.clear()
   @mail = outbox.into_mail()
   prove every node in @mail.recipients { @mail.inbox(node).size > 0 and @graph.has_node(node) }
+  @dropped_total = none
   @rounds.push(Round { activity: counts, total })
 }
 

@@ -2,6 +2,18 @@
 
 part of thinknode
 
+// These count every round, whether or not its record has been dropped.
+spec fn Checkpoint.rounds_played(self) -> Int { @rounds_dropped + @rounds.size }
+
+internal spec fn Run.rounds_played(self) -> Int { @checkpoint.rounds_played() }
+
+internal spec fn Report.rounds_played(self) -> Int { @rounds_dropped + @rounds.size }
+
+// The total that the next round's steps should see.
+spec fn Checkpoint.previous_total(self) -> Total? {
+  if @rounds.is_empty() { @dropped_total } else { @rounds[@rounds.size - 1].total }
+}
+
 spec fn Checkpoint.is_due(self, node: Int) -> Bool {
   @awake.has(node) or @mail.inbox(node).size > 0
 }
@@ -31,10 +43,10 @@ fn Checkpoint.outcome_of(
     id: node,
     state: @states[node],
     edges: @graph.edges_from(node),
-    round: @rounds.size,
+    round: @rounds_dropped + @rounds.size,
     node_count: @states.size,
-    total: if @rounds.is_empty() { none } else { @rounds[@rounds.size - 1].total },
-    was_woken: @rounds.is_empty() or ascending.has(@woken, node),
+    total: if @rounds.is_empty() { @dropped_total } else { @rounds[@rounds.size - 1].total },
+    was_woken: (@rounds_dropped == 0 and @rounds.is_empty()) or ascending.has(@woken, node),
   }
 
   algorithm.step(view, @mail.inbox(node))
@@ -131,12 +143,13 @@ spec fn removed_at<Weight: Owned + Copy>(
   if graph.has_node(node) { removed_by(graph.edges_from(node), changes) } else { 0 }
 }
 
-spec fn Activity.is_sum_of<Total>(self, rounds: [Round<Total>]) -> Bool {
-  @steps == rounds.sum(round => round.activity.steps)
-    and @messages_sent == rounds.sum(round => round.activity.messages_sent)
-    and @messages_delivered == rounds.sum(round => round.activity.messages_delivered)
-    and @edges_added == rounds.sum(round => round.activity.edges_added)
-    and @edges_removed == rounds.sum(round => round.activity.edges_removed)
+spec fn Activity.is_sum_of<Total>(self, earlier: Activity, rounds: [Round<Total>]) -> Bool {
+  @steps == earlier.steps + rounds.sum(round => round.activity.steps)
+    and @messages_sent == earlier.messages_sent + rounds.sum(round => round.activity.messages_sent)
+    and @messages_delivered
+      == earlier.messages_delivered + rounds.sum(round => round.activity.messages_delivered)
+    and @edges_added == earlier.edges_added + rounds.sum(round => round.activity.edges_added)
+    and @edges_removed == earlier.edges_removed + rounds.sum(round => round.activity.edges_removed)
 }
 
 // Every node that a step names, with its messages before its edge changes.
@@ -168,7 +181,7 @@ spec fn Checkpoint.is_to_blame(
   algorithm: Algorithm<State, Message, Weight, Total>,
   problem: BadAddress,
 ) -> Bool {
-  problem.round == @rounds.size
+  problem.round == @rounds_played()
     and @is_due(problem.from)
     and not 0 <= problem.to < @states.size
     and @outcome_of(algorithm, problem.from) is some(outcome)
@@ -204,6 +217,8 @@ spec fn Run.is_shown_by(self, report: Report<State, Weight, Total>) -> Bool {
     and identical(report.graph, @checkpoint.graph)
     and identical(report.rounds, @checkpoint.rounds)
     and report.batch_activity == @checkpoint.batch_activity
+    and report.rounds_dropped == @checkpoint.rounds_dropped
+    and report.dropped_activity == @checkpoint.dropped_activity
 }
 
 // Whether the run can go no further, because its next round fails with this address.

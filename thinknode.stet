@@ -97,24 +97,35 @@ fn Activity.plus(self, other: Activity) -> Activity {
   }
 }
 
+fn Activity.plus_rounds<Total>(self, rounds: [Round<Total>]) -> Activity {
+  claim result.is_sum_of(self, rounds)
+
+  var sum = self
+  for round in rounds { sum = sum.plus(round.activity) }
+  sum
+}
+
 // A round that has been played. Its total is none if no step contributed.
 pub data Round<Total = ()> { activity: Activity = Activity {}, total: Total? = none }
 
-// What a run has come to. `states` has an item for each node, and `rounds` for each round.
+// What a run has come to. `states` has an item for each node, and `rounds` for each round whose
+// record hasn't been dropped, oldest first.
 pub data Report<State, Weight: Owned + Copy = (), Total = ()> {
   states: List<State>,
   graph: Graph<Weight>,
   rounds: List<Round<Total>>,
   batch_activity: BatchActivity = BatchActivity {},
+
+  // How many rounds came before those in `rounds`, and the sum of their activity.
+  rounds_dropped: Int = 0,
+  dropped_activity: Activity = Activity {},
 }
 
-// Adds up the activity of all the rounds.
+// Adds up the activity of all the rounds, including those whose records were dropped.
 pub fn Report.activity(self) -> Activity {
-  claim result.is_sum_of(@rounds)
+  claim result.is_sum_of(@dropped_activity, @rounds)
 
-  var sum = Activity {}
-  for round in @rounds { sum = sum.plus(round.activity) }
-  sum
+  @dropped_activity.plus_rounds(@rounds)
 }
 
 // A message or an edge change named a node, `to`, that the graph doesn't have.
@@ -138,6 +149,13 @@ pub type Checkpoint<State: Owned + Copy, Message: Owned + Copy, Weight: Owned + 
   // The nodes that batches have woken since the last round. They're in `awake` too.
   woken: List<Int> = [],
   batch_activity: BatchActivity = BatchActivity {},
+
+  // How many rounds came before those in `rounds`, and the sum of their activity.
+  rounds_dropped: Size = 0,
+  dropped_activity: Activity = Activity {},
+
+  // The last round's total, if even its record was dropped. The next round still has to see it.
+  dropped_total: Total? = none,
 }
   claim @states.size == @graph.node_count()
   claim every node in @awake { @graph.has_node(node) }
@@ -146,6 +164,7 @@ pub type Checkpoint<State: Owned + Copy, Message: Owned + Copy, Weight: Owned + 
   claim every node, _ in @mail.extended { @graph.has_node(node) }
   claim every node in @woken { @graph.has_node(node) }
   claim every i in 1..@woken.size { @woken[i - 1] < @woken[i] }
+  claim @dropped_total is none or (@rounds.is_empty() and @rounds_dropped > 0)
 
 pub Checkpoint<State: Bytes<For>, Message: Bytes<For>, Weight: Bytes<For>, Total: Bytes<For>> is Bytes
 
@@ -209,8 +228,11 @@ pub fn Run.states(self) -> [State] { @checkpoint.states }
 
 pub fn Run.graph(self) -> read Graph<Weight> { @checkpoint.graph }
 
-// The rounds that have been played.
+// The rounds that have been played, oldest first, apart from those that `keep_rounds` has dropped.
 pub fn Run.rounds(self) -> [Round<Total>] { @checkpoint.rounds }
+
+// How many records have been dropped in all, which is also the number of the first in `rounds()`.
+pub fn Run.rounds_dropped(self) -> Int { @checkpoint.rounds_dropped }
 
 pub fn Run.batch_activity(self) -> BatchActivity { @checkpoint.batch_activity }
 
@@ -229,13 +251,33 @@ pub fn Run.report(self) -> Report<State, Weight, Total> {
     graph: @graph(),
     rounds: @rounds(),
     batch_activity: @batch_activity(),
+    rounds_dropped: @rounds_dropped(),
+    dropped_activity: @checkpoint.dropped_activity,
   }
+}
+
+// Drops the records of all but the latest `count` rounds. Later rounds are recorded as usual. No
+// step can tell, and a report's `activity()` still counts the dropped rounds.
+pub fn Run.keep_rounds(edit self, count: Size) {
+  if @rounds().size > count { @checkpoint.drop_rounds(@rounds().size - count) }
+}
+
+fn Checkpoint.drop_rounds(edit self, count: Int) {
+  proved require 0 < count <= @rounds.size
+
+  @rounds_dropped += count
+  @dropped_activity = @dropped_activity.plus_rounds(@rounds[..count])
+  if count == @rounds.size { @dropped_total = @rounds[count - 1].total.take() }
+  @rounds.remove_range(0, count)
+
+  // A list keeps its room, which is only worth giving back if most of it has been emptied.
+  if count > @rounds.size { @rounds.shrink_to_fit() }
 }
 
 // Plays that many more rounds and pauses, or stops early if the run finishes. A round that fails
 // changes nothing, so the run stays paused just before it.
 pub fn Run.advance(edit self, round_count: Size = 1) fails BadAddress {
-  spec rounds_before = (old self).rounds().size
+  spec rounds_before = (old self).rounds_played()
 
   claim identical(@algorithm, old @algorithm)
   claim if succeeds { identical((old self).after(round_count), some(self)) }
@@ -249,7 +291,7 @@ pub fn Run.advance(edit self, round_count: Size = 1) fails BadAddress {
 
   for played in 0..round_count {
     invariant identical((old self).after(played), some(self))
-    invariant @rounds().size == rounds_before + played
+    invariant @rounds_played() == rounds_before + played
 
     proof { (old self).stays_finished(played, round_count) }
     if @is_finished() { return }
@@ -260,15 +302,15 @@ pub fn Run.advance(edit self, round_count: Size = 1) fails BadAddress {
 // Plays rounds until the run is finished. It never returns if the algorithm never settles, so use
 // `advance` to set a limit.
 pub fn Run.play_on(edit self) fails BadAddress {
-  spec rounds_before = (old self).rounds().size
+  spec rounds_before = (old self).rounds_played()
 
-  claim @rounds().size >= rounds_before
-  claim identical((old self).after(@rounds().size - rounds_before), some(self))
+  claim @rounds_played() >= rounds_before
+  claim identical((old self).after(@rounds_played() - rounds_before), some(self))
   claim if succeeds { @is_finished() }
   claim if fails problem { @is_stuck_on(problem) }
 
   while not @is_finished() {
-    invariant identical((old self).after(@rounds().size - rounds_before), some(self))
+    invariant identical((old self).after(@rounds_played() - rounds_before), some(self))
 
     @play_round()
   }
@@ -276,10 +318,10 @@ pub fn Run.play_on(edit self) fails BadAddress {
 
 // Plays on, and then turns the run into its report, without copying it.
 pub fn Run.finish(take self) -> Report<State, Weight, Total> fails BadAddress {
-  spec rounds_before = (old self).rounds().size
+  spec rounds_before = (old self).rounds_played()
   claim if succeeds {
-    result.rounds.size >= rounds_before
-      and (old self).after(result.rounds.size - rounds_before) is some(end)
+    result.rounds_played() >= rounds_before
+      and (old self).after(result.rounds_played() - rounds_before) is some(end)
       and end.ends_with(result)
   }
 
@@ -291,8 +333,9 @@ pub fn Run.finish(take self) -> Report<State, Weight, Total> fails BadAddress {
 
   var run = take self
   run.play_on()
-  Checkpoint { states, graph, rounds, batch_activity, .. } = take run.checkpoint
-  Report { states, graph, rounds, batch_activity }
+  Checkpoint { states, graph, rounds, batch_activity, rounds_dropped, dropped_activity, .. } =
+    take run.checkpoint
+  Report { states, graph, rounds, batch_activity, rounds_dropped, dropped_activity }
 }
 
 fn Run.play_round(edit self) fails BadAddress {

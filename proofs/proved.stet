@@ -5,8 +5,8 @@ part of proved
 // How many more rounds the run plays in full, if it has this ending.
 spec fn rounds_until(run: AnyRun, ending: Ending) -> Int {
   match ending {
-    :reported(report) => report.rounds.size - run.rounds().size
-    :failed(problem) => problem.round - run.rounds().size
+    :reported(report) => report.rounds_played() - run.rounds_played()
+    :failed(problem) => problem.round - run.rounds_played()
   }
 }
 

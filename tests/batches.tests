@@ -91,11 +91,11 @@ fn spread_highest(node: Node<Int>, inbox: [Int]) -> Outcome<Int, Int> {
 
 fn higher(a: Int, b: Int) -> Int { max(a, b) }
 
-fn highest_algorithm() -> Algorithm<Int, Int> {
+pub fn highest_algorithm() -> Algorithm<Int, Int> {
   Algorithm { step: spread_highest, combine: higher, name: "highest 2" }
 }
 
-fn finished_highest() -> Run<Int, Int> {
+pub fn finished_highest() -> Run<Int, Int> {
   graph = graphs.from_pairs(4, [(0, 1), (1, 2)])
   var run = Run.new(graph, highest_algorithm(), node => [9, 1, 2, 3][node])
   run.play_on()
@@ -193,7 +193,7 @@ test "batches' messages come after the steps', in order, and are delivered by th
 }
 
 // First the highest scores spread. Then, when it's woken, each node adds its score to the total.
-fn spread_then_sum(node: Node<Int, (), Int>, inbox: [Int]) -> Outcome<Int, Int, (), Int> {
+pub fn spread_then_sum(node: Node<Int, (), Int>, inbox: [Int]) -> Outcome<Int, Int, (), Int> {
   if node.was_woken and node.round > 0 {
     return Outcome { state: node.state, contribution: node.state }
   }

@@ -95,6 +95,8 @@ data Forged is Bytes {
   mail: ForgedMail,
   rounds: List<Round>,
   woken: List<Int> = [],
+  rounds_dropped: Int = 0,
+  dropped_total: ()? = none,
 }
 
 fn Forged.with_inbox(self, node: Int, inbox: [Int]) -> Forged {
@@ -135,4 +137,9 @@ test "a checkpoint whose parts don't fit together is refused" {
   expect is_read(sound.with_inbox(1, [5]))
   expect not is_read(sound.with_inbox(2, [5]))
   expect not is_read(sound.with_inbox(1, []))
+
+  expect is_read(Forged { ..sound, rounds_dropped: 1, dropped_total: () })
+  expect not is_read(Forged { ..sound, rounds_dropped: -1 })
+  expect not is_read(Forged { ..sound, dropped_total: () })
+  expect not is_read(Forged { ..sound, rounds: [Round {}], rounds_dropped: 1, dropped_total: () })
 }
