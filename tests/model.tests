@@ -7,12 +7,13 @@ import ./erratic { Digest, ErraticChange, ErraticRun, Setup }
 type ModelNode { state: Int, edges: List<Edge<Int>>, is_awake: Bool, was_woken: Bool }
 
 // `sent` has all the messages of the last round and the batches since, in the order that they were
-// sent.
+// sent. `rounds` has every round, and a run should list those from `first_listed` on.
 type Model {
   setup: Setup,
   nodes: List<ModelNode>,
   sent: List<Letter<Int>> = [],
   rounds: List<Round<Digest>> = [],
+  first_listed: Int = 0,
   batch_activity: BatchActivity = BatchActivity {},
 }
 
@@ -144,9 +145,25 @@ fn Model.after_batch(self, batch: [ErraticChange]) -> Model {
   next
 }
 
+fn Model.keep_rounds(edit self, count: Int) {
+  while @rounds[@first_listed..].size > count { @first_listed += 1 }
+}
+
+fn Model.activity(self) -> Activity {
+  Activity {
+    steps: @rounds.sum(round => round.activity.steps),
+    messages_sent: @rounds.sum(round => round.activity.messages_sent),
+    messages_delivered: @rounds.sum(round => round.activity.messages_delivered),
+    edges_added: @rounds.sum(round => round.activity.edges_added),
+    edges_removed: @rounds.sum(round => round.activity.edges_removed),
+  }
+}
+
 fn expect_same(run: ErraticRun, model: Model) {
   expect run.is_finished() == model.is_finished()
-  expect run.rounds() == model.rounds
+  expect run.rounds() == model.rounds[model.first_listed..]
+  expect run.rounds_dropped() == model.first_listed
+  expect run.report().activity() == model.activity()
   expect run.batch_activity() == model.batch_activity
   expect run.states() == model.nodes.map(node => node.state)
   for id, node in model.nodes {
@@ -240,9 +257,16 @@ fn change_both(edit run: ErraticRun, edit model: Model, batch: [ErraticChange]) 
 }
 
 // This carries on after a round fails, and after the run finishes. The model is never saved.
-fn follow_model_with_batches(setup: Setup) {
+fn follow_model_with_batches(setup: Setup, drops_records: Bool) {
   var run = erratic.start(setup), model = Model.new(setup), rng = random.new(setup.seed)
   for _ in 0..40 {
+    if drops_records and rng.below(3) == 0 {
+      count = Size(rng.below(4))
+      run.keep_rounds(count)
+      model.keep_rounds(count)
+      expect_same(run, model)
+    }
+
     match rng.below(5) {
       0 => run = Run.load(run.save(), erratic.algorithm(setup))
       1 | 2 => _ = advance_both(edit run, edit model, Size(rng.between(1, 2)))
@@ -252,10 +276,10 @@ fn follow_model_with_batches(setup: Setup) {
   }
 }
 
-test "any mix of batches, rounds and saves agrees with the model" (setup: Setup) {
-  follow_model_with_batches(setup)
+test "any mix of batches, rounds, saves and drops agrees with the model" (setup: Setup) {
+  follow_model_with_batches(setup, drops_records: each(false, true))
 }
 
-test "batches in long runs agree with the model" {
-  follow_model_with_batches(erratic.each_long_setup())
+test "batches and drops in long runs agree with the model" {
+  follow_model_with_batches(erratic.each_long_setup(), drops_records: each(false, true))
 }
