@@ -164,6 +164,26 @@ fn change_busy_run() {
   })
 }
 
+fn trim_long_run() {
+  algorithm = Algorithm { step: add_inbox, name: "sums 1" }
+  var run = Run.new(Graph<()>.new(1000), algorithm, _ => 0)
+  run.play_on()
+  timed("a million turns of sending, playing on and keeping 100 records", () => {
+    for turn in 0..1_000_000 {
+      run.change([:send(turn % 1000, 1)]) catch _ { return false }
+      run.play_on() catch _ { return false }
+      run.keep_rounds(100)
+    }
+
+    saved = run.save() catch _ { return false }
+    run.states() == List.filled(1000, 1000)
+      and run.rounds().size == 100
+      and run.rounds_dropped() == 999_901
+      and run.report().activity().steps == 1_001_000
+      and saved.size < 10_000
+  }, limit: 5s)
+}
+
 fn main() {
   label_random_graph()
   label_grid()
@@ -173,4 +193,5 @@ fn main() {
   wake_from_last_to_first()
   move_hub()
   change_busy_run()
+  trim_long_run()
 }

@@ -114,3 +114,13 @@ test "a large value slows no batch that leaves it alone, wherever the run keeps 
 
   expect run.batch_activity().edges_removed == path_length and run.inbox(1) == [0]
 }
+
+test "a large value slows no dropping of records, wherever the run keeps it" {
+  var run = start_loaded(each(Place.all))
+  while not run.is_finished() {
+    run.advance()
+    run.keep_rounds(0)
+  }
+
+  expect run.rounds_dropped() == path_length
+}

@@ -1,6 +1,8 @@
+import bytes { Bytes }
 import thinknode { Activity, Algorithm, BadAddress, BatchActivity, Letter, Node, Outcome, Run }
 import thinknode/graphs { Graph }
 import thinknode/hops
+import thinknode/totals { Summable }
 import ./batches { finished_highest, highest_algorithm, spread_then_sum }
 import ./old_saves
 
@@ -103,4 +105,29 @@ test "with no record left, a round has its number and the last total, and isn't 
   }
 
   expect run.advance() fails BadAddress { round: 3, from: 0, to: 9 }
+}
+
+data Pile is Bytes { items: List<Int> }
+
+Pile is Summable {
+  fn add(edit self, other: Pile) { @items.extend(other.items) }
+}
+
+fn pile_up_once(node: Node<Int, (), Pile>, _inbox: [Int]) -> Outcome<Int, Int, (), Pile> {
+  if node.round > 0 { return Outcome { state: 0 } }
+  Outcome { state: 0, contribution: Pile { items: List.filled(10_000, 1) }, stays_awake: true }
+}
+
+test "a dropped total is only held until the next round has seen it" {
+  var run = Run.new(Graph<()>.new(1), Algorithm { step: pile_up_once, name: "piles 1" }, _ => 0)
+  var trimmed_later = copy run
+  run.advance()
+  run.keep_rounds(0)
+  expect run.save().size > 10_000
+  run.advance()
+  expect run.save().size < 1000
+
+  trimmed_later.advance(2)
+  trimmed_later.keep_rounds(1)
+  expect trimmed_later.save() == run.save()
 }
