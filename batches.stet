@@ -45,6 +45,8 @@ pub fn Run.change(edit self, take batch: List<Change<State, Message, Weight>>) f
 
   // A batch isn't a round.
   claim identical(@rounds(), before.rounds) and identical(@algorithm, old @algorithm)
+  claim @checkpoint.has_dropped_as(before)
+  claim identical(@checkpoint.previous_total(), before.previous_total())
 
   // Each part of the run is as the changes would leave it, made one at a time.
   claim if succeeds { identical(@states(), states_after(before.states, old batch)) }

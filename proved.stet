@@ -107,6 +107,15 @@ pub fn change_any_run(edit run: AnyRun, take batch: List<Change<Int, Int, Int>>)
   run.change(batch)
 }
 
+// A report sums to the same activity after records are dropped as it did before.
+pub fn dropping_keeps_the_sums(edit run: AnyRun, count: Size) -> Bool {
+  claim result
+
+  earlier = run.report()
+  run.keep_rounds(count)
+  run.report().activity() == earlier.activity()
+}
+
 type Ending = reported(Report<Int, Int, AnyTotal>) | failed(BadAddress)
 
 // Wherever a run is paused and resumed, and however often, it ends with the same report or the same

@@ -31,15 +31,10 @@ spec fn Checkpoint.steppers(self) -> [Int] {
   range_list(0, @graph.node_count()).filter(node => @is_due(node))
 }
 
-// What a node's step returns. It's optional because a proof takes a call that never returns as
-// none.
-fn Checkpoint.outcome_of(
-  self,
-  algorithm: Algorithm<State, Message, Weight, Total>,
-  node: Int,
-) -> Outcome<State, Message, Weight, Total>? {
+// What a node's step should be shown, besides its inbox.
+fn Checkpoint.view_of(self, node: Int) -> Node<State, Weight, Total>? {
   if not 0 <= node < @states.size { return none }
-  view = Node {
+  Node {
     id: node,
     state: @states[node],
     edges: @graph.edges_from(node),
@@ -48,8 +43,16 @@ fn Checkpoint.outcome_of(
     total: if @rounds.is_empty() { @dropped_total } else { @rounds[@rounds.size - 1].total },
     was_woken: (@rounds_dropped == 0 and @rounds.is_empty()) or ascending.has(@woken, node),
   }
+}
 
-  algorithm.step(view, @mail.inbox(node))
+// What a node's step returns. It's optional because a proof takes a call that never returns as
+// none.
+fn Checkpoint.outcome_of(
+  self,
+  algorithm: Algorithm<State, Message, Weight, Total>,
+  node: Int,
+) -> Outcome<State, Message, Weight, Total>? {
+  algorithm.step(try @view_of(node), @mail.inbox(node))
 }
 
 spec fn Checkpoint.letters_from(
@@ -150,6 +153,31 @@ spec fn Activity.is_sum_of<Total>(self, earlier: Activity, rounds: [Round<Total>
       == earlier.messages_delivered + rounds.sum(round => round.activity.messages_delivered)
     and @edges_added == earlier.edges_added + rounds.sum(round => round.activity.edges_added)
     and @edges_removed == earlier.edges_removed + rounds.sum(round => round.activity.edges_removed)
+}
+
+// Whether both have played as many rounds, with the same activity in all.
+spec fn Checkpoint.counts_rounds_as(
+  self,
+  other: Checkpoint<State, Message, Weight, Total>,
+) -> Bool {
+  @rounds_played() == other.rounds_played() and every sum: Activity {
+    sum.is_sum_of(@dropped_activity, @rounds) == sum.is_sum_of(other.dropped_activity, other.rounds)
+  }
+}
+
+spec fn Checkpoint.has_dropped_as(self, other: Checkpoint<State, Message, Weight, Total>) -> Bool {
+  @rounds_dropped == other.rounds_dropped and @dropped_activity == other.dropped_activity
+}
+
+// Whether both are the same, apart from their records of rounds.
+spec fn Checkpoint.is_paused_as(self, other: Checkpoint<State, Message, Weight, Total>) -> Bool {
+  identical(@graph, other.graph)
+    and identical(@states, other.states)
+    and identical(@mail, other.mail)
+    and @awake == other.awake
+    and @woken == other.woken
+    and @batch_activity == other.batch_activity
+    and identical(@previous_total(), other.previous_total())
 }
 
 // Every node that a step names, with its messages before its edge changes.

@@ -182,6 +182,7 @@ pub fn Run.new(
 ) -> Run<State, Message, Weight, Total> {
   claim result.rounds().is_empty() and result.checkpoint.mail.exact_count() == 0
   claim result.batch_activity() == BatchActivity {}
+  claim result.rounds_dropped() == 0 and result.checkpoint.dropped_activity == Activity {}
   claim identical(result.graph(), old graph)
   claim result.awake_nodes() == range_list(0, (old graph).node_count())
   claim identical(result.algorithm, old algorithm)
@@ -259,6 +260,19 @@ pub fn Run.report(self) -> Report<State, Weight, Total> {
 // Drops the records of all but the latest `count` rounds. Later rounds are recorded as usual. No
 // step can tell, and a report's `activity()` still counts the dropped rounds.
 pub fn Run.keep_rounds(edit self, count: Size) {
+  spec before = old @checkpoint
+
+  claim identical(@rounds(), before.rounds[max(0, before.rounds.size - count)..])
+  claim if before.rounds.size <= count { identical(self, old self) }
+  claim @checkpoint.counts_rounds_as(before)
+  claim @checkpoint.is_paused_as(before) and identical(@algorithm, old @algorithm)
+
+  // Whatever the rules above come to, no node's next step is shown anything different.
+  claim every node in 0..@states().size {
+    identical(@checkpoint.view_of(node), before.view_of(node))
+      and identical(@inbox(node), before.mail.inbox(node))
+  }
+
   if @rounds().size > count { @checkpoint.drop_rounds(@rounds().size - count) }
 }
 
@@ -353,7 +367,7 @@ fn Run.play_round(edit self) fails BadAddress {
 
   // A node is only told once that it was woken.
   claim if succeeds { @checkpoint.woken.is_empty() }
-  claim @batch_activity() == before.batch_activity
+  claim @batch_activity() == before.batch_activity and @checkpoint.has_dropped_as(before)
 
   // One round is recorded after the earlier ones. Its total adds up the steps' contributions.
   claim if succeeds {
