@@ -86,7 +86,8 @@ If your total still has a `plus(self, other)`, rewrite it as `add(edit self, oth
 | `report()` | Returns a Report of the `states`, `graph`, `rounds` and `batch_activity` so far, at any pause. It's a copy. |
 | `finish()` | Plays on, and turns the run into its Report with no copy. If you'll use the run again, call `play_on()`. |
 | `change(batch)` | Makes a list of changes (see Changing a run). |
-| `states()`, `graph()`, `rounds()`, `batch_activity()`, `awake_nodes()`, `inbox(node)` | Look inside a paused run. |
+| `keep_rounds(count)` | Drops the records of all but the latest `count` rounds (see Dropping old records). |
+| `states()`, `graph()`, `rounds()`, `rounds_dropped()`, `batch_activity()`, `awake_nodes()`, `inbox(node)` | Look inside a paused run. |
 | `save()`, `Run.load(saved, algorithm)` | Turn a run into bytes, and back (see Saving). |
 | `Run.resume(checkpoint, algorithm)` | Carries on from a `run.checkpoint`. Pass the algorithm that it came from. |
 
@@ -156,6 +157,22 @@ job.play_on()
 Console.print("{job.rounds().last()?.total else 0}")  // 30
 ```
 
+## Dropping old records
+A run holds a record of each round, so one that goes on for long keeps growing. `run.keep_rounds(count)` keeps the latest `count` records, which is zero or more, and drops any older ones. Call it at any pause. It acts once, so call it regularly, and the run stops growing with its rounds, both in memory and in its saves.
+
+```stet
+var run = Run.new(graph, algorithm, node => scores[node])
+run.play_on()
+run.keep_rounds(2)
+Console.print("{run.rounds().map(round => round.activity.steps)}")  // [2, 1]
+Console.print("{run.rounds_dropped()} dropped")  // 1 dropped
+Console.print("{run.report().activity().steps} steps")  // 7 steps
+```
+
+The run and its report list the records that are left, oldest first, so `rounds()[i]` is round number `rounds_dropped() + i`. A report has `rounds_dropped` too, and those rounds' sum as `dropped_activity`, so its `activity()` still covers every round. A report that you took earlier keeps its records.
+
+No step can tell. Even with no record left, the next round has its usual number and sees the last one's total.
+
 ## Saving
 To pause for longer than the program runs, give the algorithm a `name`, which is any text but the empty one. The examples have their own. Your own types need to be `Bytes`, with no field skipped.
 
@@ -190,7 +207,7 @@ There are two limits:
 
 A checkpoint that was saved as `bytes.encode(run.checkpoint)` still opens with `bytes.try_decode<Checkpoint<State, Message, Weight, Total>>(saved)`, for `Run.resume`. That way has neither check, and `Run.load` refuses its bytes as damaged.
 
-Saves and checkpoints from before the package had batches open as runs that have had none, but that version can't read today's. If you had run `stet accept` on a checkpoint and Stet says that it can't compare the saved types, run the `stet accept … saved:same` that it suggests. A pattern that lists every field of a Node or a Report now needs the new field too, or `..`.
+Saves and checkpoints from before the package had batches open as runs that have had none, and those from before `keep_rounds` as runs that have dropped nothing. Those versions can't read today's. If you had run `stet accept` on a checkpoint and Stet says that it can't compare the saved types, run the `stet accept … saved:same` that it suggests. A pattern that lists every field of a Node or a Report now needs the new fields too, or `..`.
 
 ## Speed
 A run uses one core. A round's cost depends on its steps and messages, and not on the nodes that sleep, though removing edges takes a pass over that node's edges. With a million nodes, labeling a random graph of three million edges took about 6 s, labeling a grid took 4 s, and counting hops along a path, in a million rounds, took 0.1 s. Saving a run in which every node had mail took about 20 ms, and loading it 30 ms.
@@ -198,6 +215,8 @@ A run uses one core. A round's cost depends on its steps and messages, and not o
 A round copies neither the algorithm's settings nor the total that its steps are shown. A total is added up in place, so its time grows in step with its contributions. But a step returns a whole new state, and `combine` returns a new message. So a large state is copied at each of its node's steps, and a combined message that grows may be copied for each thing that's added to it.
 
 A batch's cost depends on its changes, in any order, and not on past rounds, or on the sleeping nodes and the mail that it leaves alone. Waking a million nodes and writing to each took 0.1 s, and 10,000 turns of adding to a path of a million and playing on took 3 ms in all. Two things are paid for once in each batch, so put many such changes in one. Removing edges takes a pass over that node's edges. Waking a node shifts the awake nodes that have higher numbers, so 100,000 batches that each woke one node, from last to first with no round between them, took 1 s. `report()` copies the whole run, so look at `states()` between small changes.
+
+Dropping records takes a pass over those that go, and shifts those that stay. A million turns of sending a message, playing on and keeping 100 records took 0.2 s, and left a save of 5 KB for 1,000 nodes. Keeping 10,000 after each turn took 10 s, so if you keep that many, drop less often.
 
 `components.label` shuffles the nodes' numbers for its run, so that an orderly numbering doesn't slow it down. `components.start` can't, since its states are the labels. On a long path or a grid that's numbered in order, most of its nodes change their label in every round, so a path of 20,000 nodes or a grid of 500 by 500 takes it about 13 s. For a labeling that's as quick as `label` and can be paused, use `start_shuffled`. Its states aren't the labels, so end with `labels_from`.
 
@@ -216,12 +235,12 @@ labels = components.labels_from(loaded.finish())
 - A node that's awake or has mail gets the state and the sleep that its step asks for, given its inbox and the run as it was before the round. It's told that it was woken exactly in round 0, or if a batch has woken it since the last round. Any other node keeps its state and stays asleep.
 - A node's edges are what its step's changes make of them, taken one at a time. No other edge changes.
 - The round's total is its contributions, added by the total's `add` in order of node, or none if there aren't any. That's what the next round's steps see.
-- Its activity counts exactly the steps taken, the messages sent and delivered, and the edges added and removed. Earlier rounds' records don't change, and `report.activity()` is the sum of them all.
+- Its activity counts exactly the steps taken, the messages sent and delivered, and the edges added and removed. Earlier rounds' records don't change, and `report.activity()` is the sum of them all, dropped or not.
 - The counts balance. Every pending message is counted as delivered, without a combiner as many are left pending as were sent, and the number of edges changes by those added less those removed.
 - It fails exactly when a message or an edge change names a node that doesn't exist. It then names the first such address, and changes nothing.
 
 **A run**
-- It starts with the given graph and states, every node awake and no mail.
+- It starts with the given graph and states, every node awake, no mail and nothing dropped.
 - `is_finished()` is true exactly when every node sleeps and no message is pending, and `play_on()` and `finish()` only succeed with a finished run. A report has just what its run has.
 - `advance` plays that many rounds, unless the run finishes first. If it fails, the run is paused just before the round that failed.
 - However a run is paused and resumed from its checkpoint, it ends as it does without pauses: with the same report, or with the same bad address. An `advance` only fails with that address, and trying again doesn't change the ending. This takes both runs to come to an end.
@@ -235,8 +254,13 @@ labels = components.labels_from(loaded.finish())
 - The nodes and edges that it adds and the messages that it sends are counted exactly, and the number of edges changes by those added less those removed. A round leaves those counts alone.
 - The examples' `add_node` returns the new node's number. Their `add_edge` fails exactly when an end doesn't exist, and then changes nothing.
 
+**Dropping records** (the claims of `Run.keep_rounds`)
+- It leaves exactly the latest records, unchanged and in order, and counts the rest as dropped. If there are no more than were asked for, it changes nothing.
+- A report sums to the same activity after it as before. A round adds just its own record, and neither a round nor a batch changes the count or the sum of those dropped, so every round is counted exactly once.
+- The states, edges, mail, awake and woken nodes, and batches' counts stay as they were. Each step of the next round is shown just what it would have been, including the round's number and the last total.
+
 **A save** (proved.stet)
-- Loading what `save` returned, with the same algorithm, gives exactly the run that was saved, whatever batches it has had.
+- Loading what `save` returned, with the same algorithm, gives exactly the run that was saved, whatever batches it has had and records it has dropped.
 - A save with any one byte changed, or that's cut short or added to, is refused as damaged by every algorithm that has a name.
 - A whole save is refused under any other name, and the failure gives both names. An algorithm with no name is refused by both calls.
 - Loading never panics, whatever the bytes.
@@ -248,6 +272,6 @@ labels = components.labels_from(loaded.finish())
 - They're about calls that return or fail. They don't say that a run ends or that its rounds and batches never panic, and say nothing of one in which a step or a combiner panics.
 - `Run.resume` has to be given the algorithm that its checkpoint came from, and doesn't check that. `Run.load` checks only the name.
 
-**Only tested:** the answers of the two examples, which are compared with Stet's graph library, and after additions with a fresh run; which nodes take steps after an addition; opening an earlier version's saves; the `add` of Int and F64; that `save` accepts a named algorithm's run; saving and loading types other than the stand-ins'; refusing a save of other types; and refusing a bare checkpoint that's cut short. A plain model of the spec also checks whole runs, including those that fail and those that mix batches with rounds and saves, and a script checks graphs of a million nodes. Nothing about speed is proved, but tests check that a large setting, total, weight or sleeping state doesn't slow a round, and that a total that grows is added up quickly.
+**Only tested:** the answers of the two examples, which are compared with Stet's graph library, and after additions with a fresh run; which nodes take steps after an addition; opening an earlier version's saves; that a whole run with records dropped along the way ends as it would without, and that its save stays small; the `add` of Int and F64; that `save` accepts a named algorithm's run; saving and loading types other than the stand-ins'; refusing a save of other types; and refusing a bare checkpoint that's cut short. A plain model of the spec also checks whole runs, including those that fail and those that mix batches with rounds, saves and dropped records, and a script checks graphs of a million nodes. Nothing about speed is proved, but tests check that a large setting, total, weight or sleeping state doesn't slow a round, and that a total that grows is added up quickly.
 
-**Checked at run time:** a change to several bytes of a save is left to its checksum, which misses about one in 2^64. A bare checkpoint is refused when it's read if it names a node that its graph doesn't have, has the wrong number of states, or has its mail or its awake or woken nodes out of order. Other damage to one isn't noticed. A name that turns out to be empty panics, so use `AlgorithmName.of(text)`, which gives none, for text from outside. An Int total panics if it overflows, even partway through a sum that would fit. So does `edges_from` for a node that doesn't exist. The examples would panic on a bad address, though each one's step is proved to name only its node's neighbors.
+**Checked at run time:** a change to several bytes of a save is left to its checksum, which misses about one in 2^64. A bare checkpoint is refused when it's read if it names a node that its graph doesn't have, has the wrong number of states, has its mail or its awake or woken nodes out of order, has dropped a negative number of records, or holds a dropped total that can't be its last round's. Other damage to one isn't noticed. A name that turns out to be empty panics, so use `AlgorithmName.of(text)`, which gives none, for text from outside. An Int total panics if it overflows, even partway through a sum that would fit. So does `edges_from` for a node that doesn't exist. The examples would panic on a bad address, though each one's step is proved to name only its node's neighbors.
