@@ -230,20 +230,22 @@ labels = components.labels_from(loaded.finish())
 ```
 
 ## What's proved
+The rules below are proved for stand-in algorithms over Ints (proved.stet), whose step, combiner, total and initial states can give any answers. **The proofs aren't repeated for your own types or functions.**
+
 **A round** (the claims of `Run.play_round`, in the terms of rules.stet)
-- Each inbox has exactly the messages that the round sent to that node, once each, by sender and then as sent. With a combiner, it has their fold.
-- A node that's awake or has mail gets the state and the sleep that its step asks for, given its inbox and the run as it was before the round. It's told that it was woken exactly in round 0, or if a batch has woken it since the last round. Any other node keeps its state and stays asleep.
+- Each inbox has exactly the messages that the round sent to that node, once each, by sender and then as sent. With a combiner, it has the one message that they combine into, from first to last.
+- A node that's awake or has mail gets the state and the sleep that its step asks for, given its inbox and the run as it was before the round. Its `was_woken` is true in round 0, or if a batch has woken it since the last round, and at no other time. Any other node keeps its state and stays asleep.
 - A node's edges are what its step's changes make of them, taken one at a time. No other edge changes.
 - The round's total is its contributions, added by the total's `add` in order of node, or none if there aren't any. That's what the next round's steps see.
 - Its activity counts exactly the steps taken, the messages sent and delivered, and the edges added and removed. Earlier rounds' records don't change, and `report.activity()` is the sum of them all, dropped or not.
-- The counts balance. Every pending message is counted as delivered, without a combiner as many are left pending as were sent, and the number of edges changes by those added less those removed.
+- The counts balance. Every message that was pending is counted as delivered. Without a combiner, as many are left pending as were sent. The number of edges changes by those added less those removed.
 - It fails exactly when a message or an edge change names a node that doesn't exist. It then names the first such address, and changes nothing.
 
 **A run**
 - It starts with the given graph and states, every node awake, no mail and nothing dropped.
 - `is_finished()` is true exactly when every node sleeps and no message is pending, and `play_on()` and `finish()` only succeed with a finished run. A report has just what its run has.
 - `advance` plays that many rounds, unless the run finishes first. If it fails, the run is paused just before the round that failed.
-- However a run is paused and resumed from its checkpoint, it ends as it does without pauses: with the same report, or with the same bad address. An `advance` only fails with that address, and trying again doesn't change the ending. This takes both runs to come to an end.
+- Pausing a run and resuming it from its checkpoint never changes how it ends: it gives the same report, or fails with the same bad address. Calling `advance` again after a failure doesn't change that either.
 - A checkpoint whose states, messages, weights and totals are Ints is read back from bytes just as it was.
 
 **A batch** (the claims of `Run.change`, in the terms of batch_rules.stet)
@@ -252,12 +254,12 @@ labels = components.labels_from(loaded.finish())
 - Without a combiner, each inbox has what it had, and then the batch's messages for that node, once each and in order. With one, they're folded in last.
 - It never leaves a run finished if it adds a node, sends a message or wakes a node by its number.
 - The nodes and edges that it adds and the messages that it sends are counted exactly, and the number of edges changes by those added less those removed. A round leaves those counts alone.
-- The examples' `add_node` returns the new node's number. Their `add_edge` fails exactly when an end doesn't exist, and then changes nothing.
+- In the two examples, `add_node` returns the new node's number. `add_edge` fails exactly when an end doesn't exist, and then changes nothing.
 
 **Dropping records** (the claims of `Run.keep_rounds`)
 - It leaves exactly the latest records, unchanged and in order, and counts the rest as dropped. If there are no more than were asked for, it changes nothing.
 - A report sums to the same activity after it as before. A round adds just its own record, and neither a round nor a batch changes the count or the sum of those dropped, so every round is counted exactly once.
-- The states, edges, mail, awake and woken nodes, and batches' counts stay as they were. Each step of the next round is shown just what it would have been, including the round's number and the last total.
+- The states, edges, mail, awake and woken nodes, and batches' counts stay as they were. Each step of the next round sees just what it would have seen without the drop, including the round's number and the last total.
 
 **A save** (proved.stet)
 - Loading what `save` returned, with the same algorithm, gives exactly the run that was saved, whatever batches it has had and records it has dropped.
@@ -268,10 +270,24 @@ labels = components.labels_from(loaded.finish())
 **A graph.** `new`, `from_pairs`, `add_node`, `add_edge` and `both_ways` make exactly the nodes and edges that they should, and fail only when an edge's end doesn't exist. `to_neighbors` addresses one copy of the message along each edge.
 
 **Where the proofs stop**
-- They're checked for the package's own algorithms, and for stand-ins over Ints (proved.stet). Those look up their answers in arbitrary tables: the step by all that it's shown, and the combiner, the total's `add` and the initial states by their arguments. They aren't repeated for your types or functions.
-- They're about calls that return or fail. They don't say that a run ends or that its rounds and batches never panic, and say nothing of one in which a step or a combiner panics.
+- They're about calls that return or fail. They don't say that a run ever ends, or that a round or a batch never panics. Nor do they say what's left after a panic, such as one in your step or combiner.
 - `Run.resume` has to be given the algorithm that its checkpoint came from, and doesn't check that. `Run.load` checks only the name.
 
-**Only tested:** the answers of the two examples, which are compared with Stet's graph library, and after additions with a fresh run; which nodes take steps after an addition; opening an earlier version's saves; that a whole run with records dropped along the way ends as it would without, and that its save stays small; the `add` of Int and F64; that `save` accepts a named algorithm's run; saving and loading types other than the stand-ins'; refusing a save of other types; and refusing a bare checkpoint that's cut short. A plain model of the spec also checks whole runs, including those that fail and those that mix batches with rounds, saves and dropped records, and a script checks graphs of a million nodes. Nothing about speed is proved, but tests check that a large setting, total, weight or sleeping state doesn't slow a round, and that a total that grows is added up quickly.
+**Only tested**
+- The two examples' answers, which are compared with Stet's graph library. After additions they're compared with a fresh run, and tests check which nodes take steps.
+- That a whole run with records dropped along the way ends as it would without, and that its save stays small.
+- That `save` accepts a named algorithm's run.
+- Saving and loading any types but the stand-ins', including the examples' runs.
+- Opening an earlier version's saves, and refusing a save of other types or a bare checkpoint that's cut short.
+- Adding up Int and F64 totals.
+- Speed. Tests check that a large setting, total, weight or sleeping state doesn't slow a round, and that a total that grows is added up quickly.
 
-**Checked at run time:** a change to several bytes of a save is left to its checksum, which misses about one in 2^64. A bare checkpoint is refused when it's read if it names a node that its graph doesn't have, has the wrong number of states, has its mail or its awake or woken nodes out of order, has dropped a negative number of records, or holds a dropped total that can't be its last round's. Other damage to one isn't noticed. A name that turns out to be empty panics, so use `AlgorithmName.of(text)`, which gives none, for text from outside. An Int total panics if it overflows, even partway through a sum that would fit. So does `edges_from` for a node that doesn't exist. The examples would panic on a bad address, though each one's step is proved to name only its node's neighbors.
+A plain model of the spec also checks whole runs, including those that fail and those that mix batches with rounds, saves and dropped records. A script checks graphs of a million nodes.
+
+**Checked at run time**
+- A change to several bytes of a save is left to its checksum, which misses about one in 2^64.
+- A bare checkpoint is refused when it's read if it names a node that its graph doesn't have, has the wrong number of states, has its mail or its awake or woken nodes out of order, has dropped a negative number of records, or holds a dropped total that can't be its last round's. Other damage to one isn't noticed, and can give wrong answers.
+- An empty name panics, so for text from outside use `AlgorithmName.of(text)`, which gives none instead.
+- An Int total panics if it overflows, even partway through a sum that would fit.
+- `edges_from` panics for a node that doesn't exist.
+- The examples would panic on a bad address, though each one's step is proved to name only its node's neighbors.
