@@ -45,3 +45,72 @@ Earlier tickets accepted these gaps, which README.md also names. They can still 
 - A run that was trimmed through 20 million turns stayed at 14 MB of memory, and saved as 3 KB. Keeping 2^56 records, or advancing that many rounds, works.
 - A million states and messages of type `()` are saved and loaded. A state that contains itself is loaded at every depth that `save` accepts, even at 64 KB a level, and a chain of a million is refused as too deep. A state whose field was renamed is refused as other types.
 - The proof prints "Not proved, since this program doesn't build their code" for some lines of batches.stet. Batches are still proved for the stand-ins: in a scratch copy, checking an edge's end before its start made a claim fail, and so did folding a batch's message in first.
+
+## 2027-01-08, at 1aadf62
+This review looked where the last one didn't, mostly at what happens to saves when the user's program changes. It found three bugs, worst first. The code is as it was, so the last review's bug and questions are still open. Everything was tried from separate programs that added the package with `stet add`, and timed after `stet build`.
+
+### Bug 1: a loaded state skips its type's `upgrade`, and has wrong values with no warning
+**Input.** Save a run named "accounts", of two nodes whose states have the balances 3 and 4, in dollars.
+
+```stet
+data Account is Bytes { balance: u32 }
+```
+
+Then change the type to cents, as `stet doc HOW.migrate` says to, and load that save under the same name.
+
+```stet
+data Account { balance: Int }
+Account is Bytes {
+  version = 2
+  fn upgrade(take old: AccountV1) -> Account { Account { balance: Int(old.balance) * 100 } }
+}
+
+data AccountV1 is Bytes { balance: u32 }
+```
+
+**The right answer** is 300 and 400, or else a refusal. A pause must never change the result, and all that README.md asks of a type is that it's `Bytes` with no field skipped. The same states, in a saved record of the program's own, came back as 300 and 400. NOTES.md says that a save doesn't record its types, but this type declares its version and how to convert it.
+
+**What it did.** `Run.load` succeeded, with 3 and 4 cents. Saying `is_saved = true` on Account, in both versions, made no difference. If the program has never run `stet accept`, nothing warns of this. If it has, `stet check` stops it, and says to mark the outermost saved type, which is the package's. The other ways that it offers are to keep the old type, to give up the old saves, or to accept `Account:same`. After that last, the release passed, and loaded 3 and 4.
+
+### Bug 2: in a released program, a safe change to a state's type fails the build, and the way past lets unsafe ones through
+**Input.** A program saves a run whose state is `data Score is Bytes { points: Int = 0 }`. Separately it saves a `data Settings is Bytes { limit: Int = 0 }`, with the limit -7. Run `stet accept`, as a release requires. Then, with the package unchanged, make one of the changes below, and run `stet check`.
+
+**The right answer** is what Stet gives for those types when they aren't in a run. It passes a new optional field, and refuses a narrower one, with an example of a value that would be lost.
+
+**What it did.** All three got just the same error: "Stet can't compare the saved types with today's (`()` doesn't meet the trait `Summable`…)". A run with an Int total got it too, for the first change and for narrowing `points`. The error suggests `stet accept … saved:same`, which is also README.md's advice when those words appear after an update of the package.
+
+| Change | Without the package | With it |
+|-|-|-|
+| Score gains `note: Text? = none` | Passes | Fails to build |
+| `points` becomes a u8, where 999 was saved | Refused, naming the field | After `saved:same`, it's released, and refuses its old run as other types |
+| Score gains `note`, and `limit` becomes a u8 | `limit` is refused, naming the field | `limit` isn't mentioned. After `saved:same`, it's released, and can't read its old Settings |
+
+A renamed field of the state is still reported properly. I didn't work out whether the package or the toolchain is at fault.
+
+### Bug 3: `components.label` takes minutes on a path that its user shuffled with the seed 0
+**Input.** Give each node a random place in a line, and join the neighbors.
+
+```stet
+n = 40_000
+var places = List<Int>.filled_by(n, node => node), rng = random.new(0)
+rng.shuffle(edit places)
+line = List<Int>.filled_by(n, node => node).sorted_by(node => places[node])
+labels = components.label(graphs.from_pairs(n, List.filled_by(n - 1, i => (line[i], line[i + 1]))))
+```
+
+**The right answer** is all zeros, in well under a second. With the seed 1 it takes 146 ms. README.md says that `label` shuffles so that the numbering doesn't slow it down, and names no exception. It takes a coincidence, but 0 is a common seed, and anyone who supplies a graph can do it on purpose.
+
+**What it did.** The labels were right, but took 116 s. With 20,000 nodes they took 25 s.
+
+### For the owner to decide
+README.md names both of these costs, and the last review didn't try them.
+- **Should a hub lose one edge quickly?** Finding a 3-core by removing edges, on a path whose nodes are all joined to one hub, takes two edges from the hub in each round. With 500,000 nodes that took 118 s, against 0.24 s for a step that only counts them. And 100,000 batches that each removed one of a hub's 100,000 edges took 7 s.
+- **Should a state that grows be quick?** One node that adds each message to a List took 2 s for 100,000 turns, and 10 s for 200,000.
+
+### What held
+- 26 types were each saved and loaded as the state, message, weight and total at once, on 1 to 70,000 nodes, with a batch's mail pending, and with the last record kept or dropped. They included empty records, fields set to none against their defaults, variants, the ends of Int, u64 and i128, Sets, Maps and Frozen. An `Int??` as the message is refused when the program is built.
+- The package at ac63ab1, 2063268, 023cf39 and 67383b7 wrote 144 checkpoints and saves, with record states, Text messages, weights, totals and edge changes. Today's opened each as the run that the same calls make now, and it ended with the same states.
+- A message, a batch's message, a weight or a total that contains itself is loaded at every depth that `save` accepts, even as a dropped record's total.
+- Two million turns, each with a failed round, a refused batch, Text values, a Map as the total and a drop, and with a save and a load in every tenth, stayed at 14 MB of memory.
+- Shuffled labelings of 131,072 nodes were grown into stars, paths, trees, grids and random graphs, at one pause and an edge at a time. Each matched `label`, in about 3 s at most. A hop count that gained 1.2 million random edges, playing on after each, matched a fresh one in 2.5 s.
+- A batch that's built from `states()`, `inbox()`, `graph()` and `rounds()` doesn't copy the run, and nor does one that's refused. Five million small batches on a million nodes took under 1 s.
