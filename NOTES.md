@@ -21,6 +21,7 @@ None.
 15. A report's summed activity counts every round exactly once, however often records are dropped.
 16. Dropping records, even all of them, changes nothing that a step sees, and no result but the records. Rounds keep their numbers, and the next one still sees the last one's total.
 17. A run that's trimmed regularly doesn't grow with its rounds, in memory or in its saves.
+18. Keeping a type in a run doesn't change what `stet check` says of a change to it.
 
 ## Other rules
 - A step changes only the edges that leave its own node. It can't add or remove nodes.

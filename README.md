@@ -74,7 +74,7 @@ Histogram is Summable {
 }
 ```
 
-If your total still has a `plus(self, other)`, rewrite it as `add(edit self, other)`, and have it change `self` to what it returned. Its totals stay the same. If you had run `stet accept` on a checkpoint in the days of `plus`, Stet will say that it can't compare the saved types. Their bytes haven't changed, so run the `stet accept … saved:same` that it suggests.
+If your total still has a `plus(self, other)`, rewrite it as `add(edit self, other)`, and have it change `self` to what it returned. Its totals stay the same.
 
 ## Runs
 | Call | What it does |
@@ -207,7 +207,13 @@ There are two limits:
 
 A checkpoint that was saved as `bytes.encode(run.checkpoint)` still opens with `bytes.try_decode<Checkpoint<State, Message, Weight, Total>>(saved)`, for `Run.resume`. That way has neither check, and `Run.load` refuses its bytes as damaged.
 
-Saves and checkpoints from before the package had batches open as runs that have had none, and those from before `keep_rounds` as runs that have dropped nothing. Those versions can't read today's. If you had run `stet accept` on a checkpoint and Stet says that it can't compare the saved types, run the `stet accept … saved:same` that it suggests. A pattern that lists every field of a Node or a Report now needs the new fields too, or `..`.
+### Changing your types
+Once you've run `stet accept`, `stet check` treats the types in a run like any others that you save. It passes a new optional field, and refuses a narrower one.
+
+### Updating the package
+Saves and checkpoints from before the package had batches open as runs that have had none, and those from before `keep_rounds` as runs that have dropped nothing. Those versions can't read today's. A pattern that lists every field of a Node or a Report now needs the new fields too, or `..`.
+
+If you ran `stet accept` with an earlier version, Stet may say that it can't compare the saved types. **Run the `stet accept … saved:same` that it suggests only while your own saved types are unchanged** since your last accept. It vouches for every type, even those outside the run, so it would let through a change that makes your old data unreadable. Update the package, accept, and only then change your types. If you've changed some already, put them back until you've accepted.
 
 ## Speed
 A run uses one core. A round's cost depends on its steps and messages, and not on the nodes that sleep, though removing edges takes a pass over that node's edges. With a million nodes, labeling a random graph of three million edges took about 6 s, labeling a grid took 4 s, and counting hops along a path, in a million rounds, took 0.1 s. Saving a run in which every node had mail took about 20 ms, and loading it 30 ms.
@@ -279,6 +285,7 @@ The rules below are proved for stand-in algorithms over Ints (proved.stet), whos
 - That `save` accepts a named algorithm's run.
 - Saving and loading any types but the stand-ins', including the examples' runs.
 - Opening an earlier version's saves, and refusing a save of other types or a bare checkpoint that's cut short.
+- That `stet check` says the same of a change to a type, whether or not it's in a run.
 - Adding up Int and F64 totals.
 - Speed. Tests check that a large setting, total, weight or sleeping state doesn't slow a round, and that a total that grows is added up quickly.
 

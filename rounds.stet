@@ -59,7 +59,7 @@ fn Checkpoint.step_node(
   algorithm.step(node, @mail.inbox(id))
 }
 
-fn Checkpoint.take_steps(
+fn Checkpoint.take_steps<State, Message, Weight, Total: Summable>(
   self,
   algorithm: Algorithm<State, Message, Weight, Total>,
 ) -> Changes<State, Message, Weight, Total> fails BadAddress {
@@ -204,7 +204,10 @@ fn Changes.add(edit self, id: Int, take outcome: Outcome<State, Message, Weight,
   }
 }
 
-fn Checkpoint.apply(edit self, take changes: Changes<State, Message, Weight, Total>) {
+fn Checkpoint.apply<State, Message, Weight, Total: Summable>(
+  edit self,
+  take changes: Changes<State, Message, Weight, Total>,
+) {
   proved require changes.fit(@graph.node_count())
   claim @awake == (old changes).awake and @rounds.size == old @rounds.size + 1
   claim identical(@rounds[..@rounds.size - 1], old @rounds)

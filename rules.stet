@@ -90,7 +90,7 @@ spec fn Checkpoint.sent_by(
 }
 
 // These nodes' contributions, added from first to last. It's none if they make none.
-spec fn Checkpoint.total_from(
+spec fn Checkpoint.total_from<State, Message, Weight, Total: Summable>(
   self,
   algorithm: Algorithm<State, Message, Weight, Total>,
   nodes: [Int],

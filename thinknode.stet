@@ -139,7 +139,10 @@ BadAddress is Shown {
 
 // All that a paused run holds, apart from its algorithm. One that's read from bytes is refused if
 // it breaks the claims below, but only `Run.load` notices other damage.
-pub type Checkpoint<State: Owned + Copy, Message: Owned + Copy, Weight: Owned + Copy = (), Total: Summable = ()> {
+//
+// Total isn't Summable here, since `stet check` can't compare a program's saved types with its last
+// release's if one of them asks for that trait. The methods that need it say so.
+pub type Checkpoint<State: Owned + Copy, Message: Owned + Copy, Weight: Owned + Copy = (), Total: Owned + Copy = ()> {
   graph: Graph<Weight>,
   states: List<State>,
   awake: List<Int>,

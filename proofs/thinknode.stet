@@ -18,7 +18,7 @@ proof fn Checkpoint.one_more_sender(
     == @count_sent(algorithm, senders[..at]) + @letters_from(algorithm, senders[at]).size
 }
 
-proof fn Checkpoint.one_more_contributor(
+proof fn Checkpoint.one_more_contributor<State, Message, Weight, Total: Summable>(
   self,
   algorithm: Algorithm<State, Message, Weight, Total>,
   nodes: [Int],
