@@ -89,3 +89,15 @@ test "a later save and checkpoint open as the runs that the same calls make toda
   checkpoint = try bytes.try_decode<Checkpoint<Int?, Int>>(grown_hops_checkpoint)
   expect Run.resume(checkpoint, hops.algorithm()).save() == run.save()
 }
+
+// These are from before a save had its types' versions. Two nodes have 3 and 4 dollars.
+pub const dollar_accounts: List<u8> = from_hex([
+  "7468696e6b6e6f3170000000000000006609bdeccf3cc7ca486163636f756e74738abe094d176e2d9a312d3ded80",
+  "a089939f3fbfcce3830021b645ed7d406060e00040a201710a030460844947e3984cca55d300000000854947e398",
+  "019d87b44cca000000000081e64d626060420001",
+])
+
+pub const dollar_checkpoint: List<u8> = from_hex([
+  "8abe094d176e2d9a312d3ded80a089939f3fbfcce3830021b645ed7d406060e00040a201710a030460844947e398",
+  "4cca55d300000000854947e398019d87b44cca000000000081e64d626060420001",
+])

@@ -1,0 +1,104 @@
+// One account type at three versions, as three releases of a program would declare it.
+import bytes { Anywhere, Bytes }
+import thinknode { Algorithm, Checkpoint, Node, Outcome, Run }
+import thinknode/graphs { Graph }
+import thinknode/totals { Summable }
+import ./old_saves
+
+data Dollars is Bytes { balance: u16 }
+data Cents { balance: u32 }
+data Mills { balance: Int }
+
+Cents is Bytes {
+  version = 2
+  fn upgrade(take old: Dollars) -> Cents { Cents { balance: u32(old.balance) * 100 } }
+}
+
+Mills is Bytes {
+  version = 3
+  fn upgrade(take old: Cents) -> Mills { Mills { balance: Int(old.balance) * 10 } }
+}
+
+Dollars is Summable {
+  fn add(edit self, other: Dollars) { @balance += other.balance }
+}
+
+Cents is Summable {
+  fn add(edit self, other: Cents) { @balance += other.balance }
+}
+
+Mills is Summable {
+  fn add(edit self, other: Mills) { @balance += other.balance }
+}
+
+type Accounts<Account: Summable> = Run<Account, Account, Account, Account>
+
+// In round 0, a node sends its state along its edges and contributes it. Later it keeps the total.
+fn share<Account: Summable>(
+  node: Node<Account, Account, Account>,
+  _inbox: [Account],
+) -> Outcome<Account, Account, Account, Account> {
+  if node.round > 0 { return Outcome { state: node.total else node.state } }
+  Outcome { state: node.state, messages: node.to_neighbors(node.state), contribution: node.state }
+}
+
+fn accounts<Account: Summable>() -> Algorithm<Account, Account, Account, Account> {
+  Algorithm { step: share, name: "accounts" }
+}
+
+fn load<Account: Summable + Bytes<Anywhere>>(saved: [u8]) -> Accounts<Account> {
+  Run.load(saved, accounts<Account>())
+}
+
+fn resume<Account: Summable + Bytes<Anywhere>>(saved: [u8]) -> Accounts<Account> {
+  checkpoint = bytes.try_decode<Checkpoint<Account, Account, Account, Account>>(saved)
+    else panic("the checkpoint was refused")
+
+  Run.resume(checkpoint, accounts<Account>())
+}
+
+fn two_accounts() -> Accounts<Dollars> {
+  Run.new(Graph<Dollars>.new(2), accounts<Dollars>(), node => Dollars { balance: u16(3 + node) })
+}
+
+test "accounts that were saved in dollars are loaded in cents, and aren't converted again" {
+  run = each(
+    load<Cents>(two_accounts().save()),
+    resume<Cents>(bytes.encode(two_accounts().checkpoint)),
+    load<Cents>(old_saves.dollar_accounts),
+    resume<Cents>(old_saves.dollar_checkpoint),
+  )
+
+  expect run.states().map(account => account.balance) == [300, 400]
+  expect load<Cents>(run.save()).states() == run.states()
+  expect resume<Cents>(bytes.encode(run.checkpoint)).states() == run.states()
+}
+
+test "a new run in cents is loaded as it was" {
+  run = Run.new(Graph<Cents>.new(2), accounts<Cents>(), node => Cents { balance: u32(3 + node) })
+  expect load<Cents>(run.save()).states().map(account => account.balance) == [3, 4]
+}
+
+fn busy_accounts() -> Accounts<Dollars> {
+  var run = two_accounts()
+  run.change([:add_edge(0, 1, Dollars { balance: 5 })])
+  run.advance()
+  run.change([:send(0, Dollars { balance: 2 })])
+  run.keep_rounds(0)
+  run
+}
+
+test "weights, messages and the last total are upgraded too" {
+  var run = load<Cents>(busy_accounts().save())
+  expect run.states().map(account => account.balance) == [300, 400]
+  expect run.graph().edges_from(0)[0].weight.balance == 500
+  expect run.inbox(0) == [Cents { balance: 200 }] and run.inbox(1) == [Cents { balance: 300 }]
+  run.advance()
+  expect run.states().map(account => account.balance) == [700, 700]
+}
+
+test "a third version loads a save of either earlier one" {
+  in_dollars = busy_accounts().save()
+  saved = each(in_dollars, load<Cents>(in_dollars).save())
+  expect load<Mills>(saved).states().map(account => account.balance) == [3000, 4000]
+}
