@@ -31,7 +31,7 @@ fn main() {
   algorithm = Algorithm { step: rest, name: "scores" }
   if Env.args().first() is some(hex) {
     saved = codec.from_hex(hex) else panic("that isn't hex")
-    Console.print("{Run.load(saved, algorithm).states()[0] == Score { points: 99 }}")
+    Console.print("{Run.load(saved, algorithm).states()[0]}")
   } else {
     Console.print(codec.hex(Run.new(Graph<()>.new(1), algorithm, _ => Score { points: 99 }).save()))
   }
@@ -50,6 +50,13 @@ expect_refusal_naming() {
 score='data Score is Bytes { points: Int }'
 noted_score='data Score is Bytes { points: Int, note: Text? = none }'
 narrow_score='data Score is Bytes { points: u8 }'
+score_in_tens='data ScoreV1 is Bytes { points: Int }
+data Score { points: Int }
+
+Score is Bytes {
+  version = 2
+  fn upgrade(take old: ScoreV1) -> Score { Score { points: old.points / 10 } }
+}'
 settings='data Settings is Bytes { limit: Int }'
 narrow_settings='data Settings is Bytes { limit: u8 }'
 
@@ -62,7 +69,11 @@ for total in '()' Int; do
 
   write_program "$noted_score" "$settings"
   stet check
-  test "$(stet run -- "$old_save")" = true
+  test "$(stet run -- "$old_save")" = 'Score { points: 99, note: none }'
+
+  write_program "$score_in_tens" "$settings"
+  stet check
+  test "$(stet run -- "$old_save")" = 'Score { points: 9 }'
 
   write_program "$narrow_score" "$settings"
   expect_refusal_naming 'Score { points:'

@@ -102,3 +102,79 @@ test "a third version loads a save of either earlier one" {
   saved = each(in_dollars, load<Cents>(in_dollars).save())
   expect load<Mills>(saved).states().map(account => account.balance) == [3000, 4000]
 }
+
+type NodeId = Int where 0 <= it < 3
+
+type Event =
+  | round
+  | keep_rounds(NodeId)
+  | add_edge(NodeId, NodeId, u8)
+  | set_state(NodeId, u8)
+  | send(NodeId, u8)
+  | wake_all
+
+// A node keeps its latest message, and always passes its state on and contributes it.
+fn circulate<Account: Summable>(
+  node: Node<Account, Account, Account>,
+  inbox: [Account],
+) -> Outcome<Account, Account, Account, Account> {
+  state = inbox.last() else node.state
+  Outcome { state, messages: node.to_neighbors(state), contribution: state }
+}
+
+fn circulation<Account: Summable>() -> Algorithm<Account, Account, Account, Account> {
+  Algorithm { step: circulate, name: "circulation" }
+}
+
+fn play<Account: Summable>(edit run: Accounts<Account>, events: [Event], worth: fn(u8) -> Account) {
+  for event in events {
+    match event {
+      :round => run.advance()
+      :keep_rounds(count) => run.keep_rounds(count)
+      :add_edge(from, to, amount) => run.change([:add_edge(from, to, worth(amount))])
+      :set_state(node, amount) => run.change([:set_state(node, worth(amount))])
+      :send(node, amount) => run.change([:send(node, worth(amount))])
+      :wake_all => run.change([:wake_all])
+    }
+  }
+}
+
+type Route = save | bare_checkpoint
+
+fn Route.carry<Old: Summable + Bytes<Anywhere>, New: Summable + Bytes<Anywhere>>(
+  self,
+  run: Accounts<Old>,
+) -> Accounts<New> {
+  match self {
+    :save => Run.load(run.save(), circulation<New>())
+    :bare_checkpoint =>
+      Run.resume(resume<New>(bytes.encode(run.checkpoint)).checkpoint, circulation<New>())
+  }
+}
+
+test "a run that goes through three releases ends as one that was in the last all along" (
+  first: List<Event>,
+  second: List<Event>?,
+  third: List<Event>,
+  routes: [Route; 4],
+) {
+  var expected = Run.new(Graph<Mills>.new(3), circulation<Mills>(), _ => Mills { balance: 1000 })
+  var dollars = Run.new(Graph<Dollars>.new(3), circulation<Dollars>(), _ => Dollars { balance: 1 })
+  play(edit expected, first, amount => Mills { balance: 1000 * Int(amount) })
+  play(edit dollars, first, amount => Dollars { balance: amount })
+
+  // The second release may be skipped.
+  var mills = routes[0].carry<Dollars, Mills>(dollars)
+  if second is some(events) {
+    var cents = routes[0].carry<Dollars, Cents>(dollars)
+    play(edit expected, events, amount => Mills { balance: 10 * Int(amount) })
+    play(edit cents, events, amount => Cents { balance: amount })
+    mills = routes[2].carry<Cents, Mills>(routes[1].carry<Cents, Cents>(cents))
+  }
+
+  play(edit expected, third, amount => Mills { balance: amount })
+  play(edit mills, third, amount => Mills { balance: amount })
+  mills = routes[3].carry<Mills, Mills>(mills)
+  expect mills.report() == expected.report()
+  expect bytes.encode(mills.checkpoint) == bytes.encode(expected.checkpoint)
+}
