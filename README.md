@@ -210,6 +210,23 @@ A checkpoint that was saved as `bytes.encode(run.checkpoint)` still opens with `
 ### Changing your types
 Once you've run `stet accept`, `stet check` treats the types in a run like any others that you save. It passes a new optional field, and refuses a narrower one.
 
+For any other change, give the type a new `version` and an `upgrade` (`stet doc HOW.migrate`). It needs no `is_saved`. States, messages, weights and totals are upgraded as they're read, from a save or a bare checkpoint, once for each version that has come since.
+
+```stet
+data AccountV1 is Bytes { dollars: u32 }
+data Account { cents: Int }
+
+Account is Bytes {
+  version = 2
+  fn upgrade(take old: AccountV1) -> Account { Account { cents: Int(old.dollars) * 100 } }
+}
+```
+
+- **Saves and checkpoints from before the package upgraded them count as version 1,** since they don't say which they hold. If your type was already at a later version when it wrote one, that's upgraded again with no warning, or refused if it can't be read as version 1.
+- **If you accepted the type with a `Bytes` line of its own,** `stet check` says that it may also be saved where versions aren't written, as it would without a run. If you only save it in runs, run the `stet accept … Account:same` that it suggests, which vouches for that type alone.
+- **A checkpoint inside a record of your own** only has versions if that record's line says `is_saved = true`. The bytes from `save` have them wherever you keep them.
+- **A plain number can't be upgraded to a record** as a state or a message, and such a save is refused as other types. If one may change, make it a record from the start.
+
 ### Updating the package
 Saves and checkpoints from before the package had batches open as runs that have had none, and those from before `keep_rounds` as runs that have dropped nothing. Those versions can't read today's. A pattern that lists every field of a Node or a Report now needs the new fields too, or `..`.
 
@@ -285,6 +302,7 @@ The rules below are proved for stand-in algorithms over Ints (proved.stet), whos
 - That `save` accepts a named algorithm's run.
 - Saving and loading any types but the stand-ins', including the examples' runs.
 - Opening an earlier version's saves, and refusing a save of other types or a bare checkpoint that's cut short.
+- Upgrading a run's values, which drawn runs check across three versions of a type.
 - That `stet check` says the same of a change to a type, whether or not it's in a run.
 - Adding up Int and F64 totals.
 - Speed. Tests check that a large setting, total, weight or sleeping state doesn't slow a round, and that a total that grows is added up quickly.

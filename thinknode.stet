@@ -169,7 +169,10 @@ pub type Checkpoint<State: Owned + Copy, Message: Owned + Copy, Weight: Owned + 
   claim every i in 1..@woken.size { @woken[i - 1] < @woken[i] }
   claim @dropped_total is none or (@rounds.is_empty() and @rounds_dropped > 0)
 
-pub Checkpoint<State: Bytes<For>, Message: Bytes<For>, Weight: Bytes<For>, Total: Bytes<For>> is Bytes
+pub Checkpoint<State: Bytes<For>, Message: Bytes<For>, Weight: Bytes<For>, Total: Bytes<For>> is Bytes {
+  // This writes the versions of the user's records, so that older ones are upgraded when read.
+  is_saved = true
+}
 
 // An algorithm at work on a graph. It's always between two rounds.
 pub type Run<State: Owned + Copy, Message: Owned + Copy, Weight: Owned + Copy = (), Total: Summable = ()> {

@@ -71,13 +71,18 @@ for total in '()' Int; do
   stet check
   test "$(stet run -- "$old_save")" = 'Score { points: 99, note: none }'
 
-  write_program "$score_in_tens" "$settings"
-  stet check
-  test "$(stet run -- "$old_save")" = 'Score { points: 9 }'
-
   write_program "$narrow_score" "$settings"
   expect_refusal_naming 'Score { points:'
 
   write_program "$noted_score" "$narrow_settings"
   expect_refusal_naming 'Settings { limit:'
+
+  # With a run or without, Stet asks whether a released type with a line was also saved by itself.
+  write_program "$score_in_tens" "$settings"
+  stet accept src/main.stet src/main.Score:same
+  test "$(stet run -- "$old_save")" = 'Score { points: 9 }'
+
+  # A program that has accepted nothing isn't asked.
+  rm -r saved
+  stet check
 done

@@ -103,6 +103,20 @@ test "a third version loads a save of either earlier one" {
   expect load<Mills>(saved).states().map(account => account.balance) == [3000, 4000]
 }
 
+data Ledger<Account: Summable> { checkpoint: Checkpoint<Account, Account, Account, Account> }
+
+Ledger<Account: Bytes<For>> is Bytes { is_saved = true }
+
+test "a checkpoint is upgraded inside a user's record that's marked as saved" {
+  saved = bytes.encode(Ledger { checkpoint: two_accounts().checkpoint })
+  run = Run.resume((try bytes.try_decode<Ledger<Cents>>(saved)).checkpoint, accounts<Cents>())
+  expect run.states().map(account => account.balance) == [300, 400]
+}
+
+test "a save of a later version is refused" {
+  expect load<Dollars>(load<Cents>(two_accounts().save()).save()) fails :other_types
+}
+
 type NodeId = Int where 0 <= it < 3
 
 type Event =
