@@ -101,3 +101,10 @@ pub const dollar_checkpoint: List<u8> = from_hex([
   "8abe094d176e2d9a312d3ded80a089939f3fbfcce3830021b645ed7d406060e00040a201710a030460844947e398",
   "4cca55d300000000854947e398019d87b44cca000000000081e64d626060420001",
 ])
+
+// This is from before saving refused a skipped field. Its state had kept 1, and skipped lost 2.
+pub const skipping_state: List<u8> = from_hex([
+  "7468696e6b6e6f3169000000000000005c14ec25211fad3544726573748abe094d176e2d9a312d3ded80a089939f",
+  "3fbfcce3830021b645ed7d404060e00040a10138af0160844947e3984cca55d300000000854947e398019d87b44c",
+  "ca000000000081e64d61604100",
+])
