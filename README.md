@@ -199,13 +199,19 @@ Console.print("{loaded.finish().states}")  // [9, 9, 9, 3]
 | `:other_algorithm(names)` | The save is whole, but `names.saved` isn't exactly `names.given`. |
 | `:other_types` | The save is whole and has the right name, but can't be read as the algorithm's types. |
 
-Leave out both calls' last parameters, `encode` and `decode`, which have defaults. `save` fails with a `SaveError`: `:unnamed`, or `:too_deep` if a type that contains itself is nested more deeply than Stet's `bytes` can read.
+Leave out both calls' last parameters, `encode` and `decode`, which have defaults. `save` fails with the first `SaveError` that applies:
+
+| Case | Why |
+|-|-|
+| `:unnamed` | The algorithm has no name. |
+| `:skipped_field` | The type of the state, message, weight or total skips a field, at any depth, even if the run holds no such value. The run can still be played. |
+| `:too_deep` | A type that contains itself is nested more deeply than Stet's `bytes` can read. |
 
 There are two limits:
 - **The name is all that identifies an algorithm,** so put any version or setting in it, as in `name: "rank 2, damping {damping}"`. A different step under the same name gives wrong answers with no warning.
 - **The check on damage is for accidents, and not for forgery.** It's a size and a 64-bit checksum, which anyone can work out for bytes of their own.
 
-A checkpoint that was saved as `bytes.encode(run.checkpoint)` still opens with `bytes.try_decode<Checkpoint<State, Message, Weight, Total>>(saved)`, for `Run.resume`. That way has neither check, and `Run.load` refuses its bytes as damaged.
+A checkpoint that was saved as `bytes.encode(run.checkpoint)` still opens with `bytes.try_decode<Checkpoint<State, Message, Weight, Total>>(saved)`, for `Run.resume`. That way checks neither the name nor for damage, and silently loses a skipped field. `Run.load` refuses its bytes as damaged.
 
 ### Changing your types
 Once you've run `stet accept`, `stet check` treats the types in a run like any others that you save. It passes a new optional field, and refuses a narrower one.
@@ -228,7 +234,7 @@ Account is Bytes {
 - **A plain number can't be upgraded to a record** as a state or a message, and such a save is refused as other types. If one may change, make it a record from the start.
 
 ### Updating the package
-Saves and checkpoints from before the package had batches open as runs that have had none, and those from before `keep_rounds` as runs that have dropped nothing. Those versions can't read today's. A pattern that lists every field of a Node or a Report now needs the new fields too, or `..`.
+Saves and checkpoints from before the package had batches open as runs that have had none, and those from before `keep_rounds` as runs that have dropped nothing. Those versions can't read today's. An earlier save that skipped a field still loads, with that field's default. A pattern that lists every field of a Node or a Report now needs the new fields too, or `..`, and a match on a SaveError needs `:skipped_field`.
 
 If you ran `stet accept` with an earlier version, Stet may say that it can't compare the saved types. **Run the `stet accept … saved:same` that it suggests only while your own saved types are unchanged** since your last accept. It vouches for every type, even those outside the run, so it would let through a change that makes your old data unreadable. Update the package, accept, and only then change your types. If you've changed some already, put them back until you've accepted.
 
@@ -299,7 +305,7 @@ The rules below are proved for stand-in algorithms over Ints (proved.stet), whos
 **Only tested**
 - The two examples' answers, which are compared with Stet's graph library. After additions they're compared with a fresh run, and tests check which nodes take steps.
 - That a whole run with records dropped along the way ends as it would without, and that its save stays small.
-- That `save` accepts a named algorithm's run.
+- That `save` accepts a named algorithm's run, unless one of its types skips a field.
 - Saving and loading any types but the stand-ins', including the examples' runs.
 - Opening an earlier version's saves, and refusing a save of other types or a bare checkpoint that's cut short.
 - Upgrading a run's values, which drawn runs check across three versions of a type.

@@ -3,13 +3,15 @@
 
 part of thinknode
 
-// `too_deep` only happens with a type that contains itself.
-pub type SaveError = unnamed | too_deep
+// `skipped_field` goes by the run's types, whatever values it holds. `too_deep` only happens with a
+// type that contains itself.
+pub type SaveError = unnamed | skipped_field | too_deep
 
 SaveError is Shown {
   fn text(self) -> Text {
     match self {
       :unnamed => "a run can't be saved unless its algorithm has a name"
+      :skipped_field => "the run has a type that skips a field, which a save would lose"
       :too_deep => "the run has a value that's nested too deeply to be loaded again"
     }
   }
@@ -41,6 +43,9 @@ pub fn Run.save<State: Bytes<Anywhere>, Message: Bytes<Anywhere>, Weight: Bytes<
     bytes.encode_deep_to,
 ) -> List<u8> fails SaveError {
   name = @algorithm.name else fail :unnamed
+  features = format.features_of<Checkpoint<State, Message, Weight, Total>, bytes.Format<Anywhere>>
+  if features.skips { fail :skipped_field }
+
   var saved = envelope.blank()
   bytes.encode_to<Text>(name, edit saved)
   encode(@checkpoint, edit saved) catch _ { fail :too_deep }

@@ -8,6 +8,7 @@ pub module
 part batch_rules, batches, rounds, rules, saving, proofs/batches, proofs/rounds, proofs/thinknode
 
 import bytes { Anywhere, Bytes }
+import format
 import ./ascending
 import ./envelope
 import ./graphs { Edge, EdgeChange, Graph, added_by, edges_after, removed_by }

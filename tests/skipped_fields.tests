@@ -30,11 +30,11 @@ test "a run whose state skips a field plays, but isn't saved" {
   var run = lossy_run("rest")
   run.play_on()
   expect run.states() == [Lossy { kept: 1, lost: 2 }]
-  expect run.save() fails _
+  expect run.save() fails :skipped_field
 }
 
 test "nor is one whose message has such a type inside, even with no message pending" {
-  expect Run.new(Graph<()>.new(1), resting<Int, Parcel>("rest"), _ => 0).save() fails _
+  expect Run.new(Graph<()>.new(1), resting<Int, Parcel>("rest"), _ => 0).save() fails :skipped_field
 }
 
 test "a missing name is the first reason" { expect lossy_run(none).save() fails :unnamed }
@@ -78,7 +78,7 @@ fn fate_of<State: Bytes<Anywhere> + Owned + Copy + Equal, Message: Bytes<Anywher
   var run = Run.new(Graph<Weight>.new(1), algorithm, _ => state)
   run.advance()
   run.change([:send(0, message), :add_edge(0, 0, weight)])
-  saved = run.save() catch _ { return :refused }
+  saved = run.save() catch :skipped_field { return :refused }
   loaded = Run.load(saved, algorithm)
   if loaded.report() == run.report() and loaded.inbox(0) == run.inbox(0) { :kept } else { :changed }
 }
