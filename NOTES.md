@@ -24,6 +24,7 @@ None.
 18. Keeping a type in a run doesn't change what `stet check` says of a change to it.
 19. A save or a bare checkpoint is read with each value upgraded exactly once for each version that has come since. One that doesn't say its versions counts as the first.
 20. `Run.save` never loses a value. It refuses a run whose types skip a field, though an earlier save of one still loads.
+21. The time for one `hops.add_edges`, and the rounds after it, grows about in step with its edges and the part of the graph that their news reaches, whatever their order.
 
 ## Other rules
 - A step changes only the edges that leave its own node. It can't add or remove nodes.
@@ -39,6 +40,7 @@ None.
 - A graph with no nodes is finished before any round, and advancing a finished run does nothing.
 - A component's label is its smallest node, whichever way the edges point. Hops follow the edges' direction, and an unreachable node has no count.
 - A hop count takes any offer that's lower than its own, so a starting count that a caller gives `hops.algorithm()` can be lowered too.
+- `hops.add_edges` works out the new counts itself, and sends each improved node its own. So no state changes until the next round, and those count as a batch's messages. Its failure names the first missing end, with an edge's start before its end.
 - A save records its types' versions but not the types, so under the right name it loads as any that its bytes can be read as, such as F64s for F32s.
 - Only a `skip` in what `bytes` writes today stops a save. One in a type's Json line, in an earlier version of it, or behind a stand-in that leaves nothing out, doesn't.
 - The examples' names are "thinknode/hops 1", "thinknode/components 1" and "thinknode/components shuffled 1". Changing one turns away its users' saves.

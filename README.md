@@ -133,6 +133,16 @@ labeling.play_on()
 Console.print("{components.labels_from(labeling.report())}")  // [0, 0, 0, 3, 3]
 ```
 
+**To give a hop count many edges at one pause, pass them all to one `hops.add_edges`.** Its time grows about in step with the edges, in any order, and the part of the graph that their news reaches. With `add_edge`, each edge's news spreads by itself, and the time can grow with the square of the graph's size. A shortcut at every tenth node of a path of 200,000 took 3 minutes that way, and 50 ms with `add_edges`. It refuses them all with an `UnknownNode` if any end doesn't exist.
+
+```stet
+var counting = hops.start(graph, 0)
+counting.play_on()
+hops.add_edges(edit counting, [(2, 3, ()), (0, 2, ())])  // Each is (from, to, weight).
+counting.play_on()
+Console.print("{counting.states().map(count => count else -1)}")  // [0, 1, 1, 2]
+```
+
 ### A job in two phases
 Let the first phase finish, and wake the nodes for the second. None has to stay awake to wait for it. For more phases, say which is next in a message or a state.
 
@@ -283,7 +293,7 @@ The rules below are proved for stand-in algorithms over Ints (proved.stet), whos
 - Without a combiner, each inbox has what it had, and then the batch's messages for that node, once each and in order. With one, they're folded in last.
 - It never leaves a run finished if it adds a node, sends a message or wakes a node by its number.
 - The nodes and edges that it adds and the messages that it sends are counted exactly, and the number of edges changes by those added less those removed. A round leaves those counts alone.
-- In the two examples, `add_node` returns the new node's number. `add_edge` fails exactly when an end doesn't exist, and then changes nothing.
+- In the two examples, `add_node` returns the new node's number. `add_edge` and `hops.add_edges` fail exactly when an end doesn't exist, and then change nothing.
 
 **Dropping records** (the claims of `Run.keep_rounds`)
 - It leaves exactly the latest records, unchanged and in order, and counts the rest as dropped. If there are no more than were asked for, it changes nothing.
@@ -303,7 +313,7 @@ The rules below are proved for stand-in algorithms over Ints (proved.stet), whos
 - `Run.resume` has to be given the algorithm that its checkpoint came from, and doesn't check that. `Run.load` checks only the name.
 
 **Only tested**
-- The two examples' answers, which are compared with Stet's graph library. After additions they're compared with a fresh run, and tests check which nodes take steps.
+- The two examples' answers, which are compared with Stet's graph library. After additions they're compared with a fresh run, and tests check which nodes take steps, and that `hops.add_edges` lowers each count only once.
 - That a whole run with records dropped along the way ends as it would without, and that its save stays small.
 - That `save` accepts a named algorithm's run, unless one of its types skips a field.
 - Saving and loading any types but the stand-ins', including the examples' runs.

@@ -6,7 +6,7 @@
 pub module
 
 import ./graphs { Graph, UnknownNode }
-import ./thinknode { Algorithm, Change, Node, Outcome, Run }
+import ./thinknode { Algorithm, Change, Letter, Node, Outcome, Run }
 
 fn step<Weight>(node: Node<Int?, Weight>, inbox: [Int]) -> Outcome<Int?, Int, Weight> {
   // It only names its neighbors, which is why a run can't fail.
@@ -54,7 +54,8 @@ pub fn add_node<Weight: Owned + Copy>(edit run: Run<Int?, Int, Weight>) -> Int {
   node
 }
 
-// Adds an edge at any pause. The counts are right again once the run has finished.
+// Adds an edge at any pause. The counts are right again once the run has finished. Each edge's news
+// spreads by itself and may lower the same counts again, so for many at one pause use `add_edges`.
 pub fn add_edge<Weight: Owned + Copy>(
   edit run: Run<Int?, Int, Weight>,
   from: Int,
@@ -73,6 +74,59 @@ pub fn add_edge<Weight: Owned + Copy>(
   }
 
   run.change(batch) catch _ { panic("both ends exist") }
+}
+
+// Adds each (from, to, weight) in order, at any pause, or else refuses them all. The counts are
+// right again once the run has finished, and these edges lower each of them at most once.
+pub fn add_edges<Weight: Owned + Copy>(
+  edit run: Run<Int?, Int, Weight>,
+  edges: [(Int, Int, Weight)],
+) fails UnknownNode {
+  spec before = (old run).graph()
+
+  claim succeeds == every edge in edges { before.has_node(edge.0) and before.has_node(edge.1) }
+  claim if fails { identical(run, old run) }
+
+  run.change(edges.map(((from, to, weight)) => :add_edge(from, to, weight))) catch refusal {
+    fail UnknownNode { node: refusal.node }
+  }
+
+  offers = best_offers(run, edges)
+  run.change(offers.map((node, offer) => :send(node, offer))) catch _ {
+    panic("offers only follow edges")
+  }
+}
+
+// Returns the new count of each node that these edges, which the run now has, bring closer. Rounds
+// would pass on every offer at once, high or low. Following the lowest first visits each node once.
+fn best_offers<Weight: Owned + Copy>(
+  run: Run<Int?, Int, Weight>,
+  edges: [(Int, Int, Weight)],
+) -> Map<Int, Int> {
+  var waiting = Heap<Letter<Int>>(), offers = Map<Int, Int>()
+  for (from, to, _) in edges {
+    if lowest_at(run, from) is some(known) {
+      waiting.push(Letter { to, message: known + 1 }, is_lower)
+    }
+  }
+
+  while waiting.pop(is_lower) is some(Letter { to: node, message: offer }) {
+    if offers.has(node) or not improves(offer, lowest_at(run, node)) { continue }
+    offers[node] = offer
+    for edge in run.graph().edges_from(node) {
+      waiting.push(Letter { to: edge.to, message: offer + 1 }, is_lower)
+    }
+  }
+
+  offers
+}
+
+fn is_lower(a: Letter<Int>, b: Letter<Int>) -> Bool { a.message < b.message }
+
+// This includes unread mail, so that a second call at the same pause builds on the first.
+fn lowest_at<Weight: Owned + Copy>(run: Run<Int?, Int, Weight>, node: Int) -> Int? {
+  state = run.states()[node]
+  if run.inbox(node).min() is some(offer) and improves(offer, state) { offer } else { state }
 }
 
 // Returns each node's count, or none if it can't be reached.

@@ -100,6 +100,7 @@ pub fn grow_components(edit run: Run<Int, Int, Int>, from: Int, to: Int, weight:
 pub fn grow_hops(edit run: Run<Int?, Int, Int>, from: Int, to: Int, weight: Int) fails UnknownNode {
   _ = hops.add_node(edit run)
   hops.add_edge(edit run, from, to, weight)
+  hops.add_edges(edit run, [(from, to, weight)])
 }
 
 // This puts batches in the proof, for any combiner.

@@ -52,8 +52,7 @@ fn label_grid() {
 
 // This takes a round for each node, so a round mustn't look at the nodes that are asleep.
 fn walk_long_path() {
-  graph = graphs.from_pairs(node_count, List.filled_by(node_count - 1, node => (node, node + 1)))
-  var run = hops.start(graph, 0)
+  var run = hops.start(path(node_count), 0)
   timed("hops along a path, pausing after each round", () => {
     while not run.is_finished() {
       run.advance() catch _ { return false }
@@ -71,6 +70,72 @@ fn walk_long_path() {
     }
 
     run.states()[1_009_999] == 1_009_999
+  }, limit: 1s)
+}
+
+fn finished_hops(take graph: Graph) -> Run<Int?, Int> {
+  var run = hops.start(graph, 0)
+  run.play_on()
+  run
+}
+
+fn path(length: Size) -> Graph {
+  graphs.from_pairs(length, List.filled_by(length - 1, node => (node, node + 1)))
+}
+
+type Order = first_to_last | last_to_first | shuffled
+
+fn add_shortcuts(order: Order) {
+  var run = finished_hops(path(200_000)), rng = random.new(1)
+  var shortcuts = List.filled_by(19_999, i => (10 * i, 10 * i + 10, ()))
+  match order {
+    :first_to_last => {}
+    :last_to_first => shortcuts.reverse()
+    :shuffled => rng.shuffle(edit shortcuts)
+  }
+
+  timed("a shortcut at every tenth node of a path, {order}", () => {
+    hops.add_edges(edit run, shortcuts) catch _ { return false }
+    run.play_on() catch _ { return false }
+    run.states() == List<Int?>.filled_by(200_000, node => node / 10 + node % 10)
+  }, limit: 3s)
+}
+
+fn add_diagonals() {
+  width = node_count.isqrt()
+  var pairs = List<(Int, Int)>(), diagonals = List<(Int, Int, ())>()
+  for node in 0..node_count {
+    if node % width > 0 { pairs.push((node - 1, node)) }
+    if node >= width { pairs.push((node - width, node)) }
+    if node % width > 0 and node >= width { diagonals.push((node - width - 1, node, ())) }
+  }
+
+  var run = finished_hops(graphs.from_pairs(node_count, pairs))
+  timed("every diagonal of a grid", () => {
+    hops.add_edges(edit run, diagonals) catch _ { return false }
+    run.play_on() catch _ { return false }
+    run.states() == List<Int?>.filled_by(node_count, node => max(node / width, node % width))
+  }, limit: 5s)
+}
+
+type Call = add_edge | add_edges
+
+fn add_leaves(call: Call) {
+  var run = finished_hops(path(node_count))
+  timed("10,000 turns of giving a path 100 leaves by {call}", () => {
+    for turn in 0..10_000 {
+      edges = List.filled_by(100, i => (100 * turn + i, hops.add_node(edit run), ()))
+      match call {
+        :add_edge => for (from, to, _) in edges {
+          hops.add_edge(edit run, from, to, ()) catch _ { return false }
+        }
+        :add_edges => hops.add_edges(edit run, edges) catch _ { return false }
+      }
+
+      run.play_on() catch _ { return false }
+    }
+
+    run.states()[node_count..] == List<Int?>.filled_by(node_count, leaf => leaf + 1)
   }, limit: 1s)
 }
 
@@ -188,6 +253,9 @@ fn main() {
   label_random_graph()
   label_grid()
   walk_long_path()
+  for order in Order.all { add_shortcuts(order) }
+  add_diagonals()
+  for call in Call.all { add_leaves(call) }
   empty_hub()
   save_busy_run()
   wake_from_last_to_first()

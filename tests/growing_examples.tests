@@ -55,6 +55,13 @@ test "a hop count that grows at any pauses ends as a fresh one does" (seed: u16)
       graph.add_edge(from, to, ())
     }
 
+    if rng.below(4) == 0 {
+      size = graph.node_count()
+      edges = List.filled_by(rng.below(4), _ => (Int(rng.below(size)), Int(rng.below(size)), ()))
+      hops.add_edges(edit run, edges)
+      for (from, to, _) in edges { graph.add_edge(from, to, ()) }
+    }
+
     expect run.graph() == graph and run.finish().states == hops.count(graph, 0)
     if rng.below(3) == 0 { run.advance() }
   }

@@ -1,7 +1,7 @@
 // A hop count that gains many edges at one pause.
 import random
 import thinknode { Run }
-import thinknode/graphs
+import thinknode/graphs { Edge, Graph, UnknownNode }
 import thinknode/hops
 
 fn path_pairs(node_count: Size) -> List<(Int, Int)> {
@@ -9,7 +9,7 @@ fn path_pairs(node_count: Size) -> List<(Int, Int)> {
 }
 
 fn add_at_one_pause(edit run: Run<Int?, Int>, pairs: [(Int, Int)]) {
-  for (from, to) in pairs { hops.add_edge(edit run, from, to, ()) }
+  hops.add_edges(edit run, pairs.map(((from, to)) => (from, to, ())))
 }
 
 test "a path that gains a shortcut at every tenth node takes a few steps for each node" {
@@ -89,4 +89,21 @@ test "only the nodes whose counts improve, and their neighbors, take a step" (
   }
 
   expect run.rounds().sum(round => round.activity.steps) <= allowed
+}
+
+test "edges keep their weights and order, and one with a missing end refuses them all" {
+  var run = hops.start(Graph<Text>.new(3), 0)
+  run.play_on()
+  saved = run.save()
+  expect hops.add_edges(edit run, [(0, 1, "a"), (1, 3, "b"), (4, 0, "c")]) fails UnknownNode {
+    node: 3,
+  }
+
+  expect hops.add_edges(edit run, [(-1, 3, "a")]) fails UnknownNode { node: -1 }
+  hops.add_edges(edit run, [])
+  expect run.save() == saved
+
+  hops.add_edges(edit run, [(1, 2, "a"), (0, 1, "b"), (1, 1, "c")])
+  expect run.graph().edges_from(1) == [Edge { to: 2, weight: "a" }, Edge { to: 1, weight: "c" }]
+  expect Run.load(run.save(), hops.algorithm<Text>()).finish().states == [0, 1, 2]
 }
