@@ -1,4 +1,5 @@
 import graph as reference
+import random
 import ./graphs
 
 test "edges join nodes whichever way they point, and a lone node is its own component" {
@@ -59,6 +60,28 @@ test "a long strip is labeled quickly, however it's numbered, with a pause or wi
   graph = graphs.from_pairs(node_count, pairs)
   expect label(graph) == List.filled(node_count, 0)
   expect label_with_pause(graph, 100) == List.filled(node_count, 0)
+}
+
+// Joins each node to the next in the line.
+fn path_through(line: [Int]) -> Graph {
+  graphs.from_pairs(line.size, List.filled_by(line.size - 1, at => (line[at], line[at + 1])))
+}
+
+// Lines the nodes up by their keys.
+fn line_by(keys: [Int]) -> List<Int> {
+  List<Int>.filled_by(keys.size, node => node).sorted_by(node => keys[node])
+}
+
+fn shuffled_numbers(count: Size, seed: Int) -> List<Int> {
+  var numbers = List<Int>.filled_by(count, number => number), rng = random.new(seed)
+  rng.shuffle(edit numbers)
+  numbers
+}
+
+test "a long path that its user shuffled is labeled quickly, with a pause or without" {
+  graph = path_through(line_by(shuffled_numbers(40_000, each(0, 1, 2, 42))))
+  expect label(graph) == List.filled(40_000, 0)
+  expect label_with_pause(graph, 100) == List.filled(40_000, 0)
 }
 
 // Labels the graph in a run that's saved and loaded after that many rounds.
