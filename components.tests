@@ -84,6 +84,36 @@ test "a long path that its user shuffled is labeled quickly, with a pause or wit
   expect label_with_pause(graph, 100) == List.filled(40_000, 0)
 }
 
+// The ways that a user might line nodes up at random.
+type Shuffle = numbers_are_nodes | numbers_are_places | sample | random_keys
+
+fn Shuffle.line(self, count: Size, seed: Int) -> List<Int> {
+  var rng = random.new(seed)
+  match self {
+    :numbers_are_nodes => shuffled_numbers(count, seed)
+    :numbers_are_places => line_by(shuffled_numbers(count, seed))
+    :sample => rng.sample(List<Int>.filled_by(count, node => node), count)
+    :random_keys => line_by(List.filled_by(count, _ => rng.below(1_000_000)))
+  }
+}
+
+// In a line of 500, a node hears of a smaller mark about 7 times if the marks are in no order, and
+// 250 times if they're in order. Each time, it and its two neighbors take a step.
+fn expect_few_steps(shuffle: Shuffle, seed: Int) {
+  report = start_shuffled(path_through(shuffle.line(500, seed))).finish()
+  expect labels_from(report) == List.filled(500, 0)
+  expect report.activity().steps <= 30 * 500
+}
+
+test "no usual seed or way of shuffling costs more than a few steps for each node" {
+  shuffle = each(Shuffle.all)
+  for seed in List<Int>.filled_by(100, it => it) + [-1, 123, 1234, 1337, 12345, 0xdead_beef] {
+    expect_few_steps(shuffle, seed)
+  }
+}
+
+test "nor does a drawn seed" (shuffle: Shuffle, seed: Int) { expect_few_steps(shuffle, seed) }
+
 // Labels the graph in a run that's saved and loaded after that many rounds.
 fn label_with_pause(graph: Graph, round_count: Size) -> List<Int> {
   var run = start_shuffled(graph)
