@@ -25,6 +25,7 @@ None.
 19. A save or a bare checkpoint is read with each value upgraded exactly once for each version that has come since. One that doesn't say its versions counts as the first.
 20. `Run.save` never loses a value. It refuses a run whose types skip a field, though an earlier save of one still loads.
 21. The time for one `hops.add_edges`, and the rounds after it, grows about in step with its edges and the part of the graph that their news reaches, whatever their order.
+22. No ordinary numbering or shuffle of the graph that a shuffled labeling starts with slows it, and the same graph always gives the same run.
 
 ## Other rules
 - A step changes only the edges that leave its own node. It can't add or remove nodes.

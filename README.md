@@ -257,7 +257,7 @@ A batch's cost depends on its changes, in any order, and not on past rounds, or 
 
 Dropping records takes a pass over those that go, and shifts those that stay. A million turns of sending a message, playing on and keeping 100 records took 0.2 s, and left a save of 5 KB for 1,000 nodes. Keeping 10,000 after each turn took 10 s, so if you keep that many, drop less often.
 
-`components.label` shuffles the nodes' numbers for its run, so that an orderly numbering doesn't slow it down. `components.start` can't, since its states are the labels. On a long path or a grid that's numbered in order, most of its nodes change their label in every round, so a path of 20,000 nodes or a grid of 500 by 500 takes it about 13 s. For a labeling that's as quick as `label` and can be paused, use `start_shuffled`. Its states aren't the labels, so end with `labels_from`.
+`components.label` shuffles the nodes' numbers for its run, so that no ordinary way of numbering or shuffling a graph slows it down. The shuffle's seed is a hash of the graph's nodes and edges, so the same graph always gives the same run. **That's no secret, so a graph that's built or grown on purpose can still be slow,** taking time that grows with the square of its size. `components.start` can't shuffle, since its states are the labels. On a long path or a grid that's numbered in order, most of its nodes change their label in every round, so a path of 20,000 nodes or a grid of 500 by 500 takes it about 13 s. For a labeling that's as quick as `label` and can be paused, use `start_shuffled`. Its states aren't the labels, so end with `labels_from`.
 
 ```stet
 var run = components.start_shuffled(graph)
@@ -321,7 +321,7 @@ The rules below are proved for stand-in algorithms over Ints (proved.stet), whos
 - Upgrading a run's values, which drawn runs check across three versions of a type.
 - That `stet check` says the same of a change to a type, whether or not it's in a run.
 - Adding up Int and F64 totals.
-- Speed. Tests check that a large setting, total, weight or sleeping state doesn't slow a round, and that a total that grows is added up quickly.
+- Speed. Tests check that a large setting, total, weight or sleeping state doesn't slow a round, that a total that grows is added up quickly, and that a shuffled path is labeled in a few steps for each node.
 
 A plain model of the spec also checks whole runs, including those that fail and those that mix batches with rounds, saves and dropped records. A script checks graphs of a million nodes.
 

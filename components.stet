@@ -42,10 +42,26 @@ pub fn shuffled_algorithm<Weight>() -> Algorithm<Int, Int, Weight> {
 // smaller one a few times. Its states aren't labels, so give its report to `labels_from`.
 pub fn start_shuffled<Weight: Owned + Copy>(graph: Graph<Weight>) -> Run<Int, Int, Weight> {
   var marks = List<Int>.filled_by(graph.node_count(), node => node)
-  var rng = random.new(0)
+  var rng = random.new(seed_for(graph))
   rng.shuffle(edit marks)
 
   Run.new(graph.both_ways(), shuffled_algorithm(), node => marks[node])
+}
+
+// A hash of the graph's shape. With a fixed seed, a graph that its user had shuffled with that seed
+// could have its marks in order. It's a sum, so that the order of the edges doesn't matter.
+fn seed_for<Weight: Owned + Copy>(graph: Graph<Weight>) -> u64 {
+  var seed = hash_of(graph.node_count(), -1)
+  for from in 0..graph.node_count() {
+    for edge in graph.edges_from(from) { seed +%= hash_of(from, edge.to) }
+  }
+
+  seed
+}
+
+fn hash_of(a: Int, b: Int) -> u64 {
+  var rng = random.stream(a, b)
+  rng.next()
 }
 
 // Adds a node with no edges to either kind of run, at any pause, and returns its number.

@@ -114,6 +114,18 @@ test "no usual seed or way of shuffling costs more than a few steps for each nod
 
 test "nor does a drawn seed" (shuffle: Shuffle, seed: Int) { expect_few_steps(shuffle, seed) }
 
+test "a graph that's numbered by another's marks is labeled in a few steps too" {
+  marks = start_shuffled(Graph<()>.new(500)).report().states
+  expect start_shuffled(path_through(line_by(marks))).finish().activity().steps <= 30 * 500
+}
+
+test "the same edges give the same marks, in any order" (edges: List<(NodeId, NodeId)>) {
+  pairs = edges.map(((from, to)) => (Int(from), Int(to)))
+  marks = start_shuffled(graphs.from_pairs(16, pairs)).report().states
+  expect start_shuffled(graphs.from_pairs(16, pairs.reversed())).states() == marks
+  expect marks.sorted() == List<Int>.filled_by(16, node => node)
+}
+
 // Labels the graph in a run that's saved and loaded after that many rounds.
 fn label_with_pause(graph: Graph, round_count: Size) -> List<Int> {
   var run = start_shuffled(graph)

@@ -50,6 +50,18 @@ fn label_grid() {
   timed("components of a grid", () => components.label(graph) == List.filled(node_count, 0))
 }
 
+// Each node's place in the line comes from a shuffle.
+fn label_shuffled_path(seed: Int) {
+  length = 40_000
+  var places = List<Int>.filled_by(length, node => node), rng = random.new(seed)
+  rng.shuffle(edit places)
+  line = List<Int>.filled_by(length, node => node).sorted_by(node => places[node])
+  graph = graphs.from_pairs(length, List.filled_by(length - 1, at => (line[at], line[at + 1])))
+  timed("components of a path that's shuffled with the seed {seed}", () => {
+    components.label(graph) == List.filled(length, 0)
+  }, limit: 1s)
+}
+
 // This takes a round for each node, so a round mustn't look at the nodes that are asleep.
 fn walk_long_path() {
   var run = hops.start(path(node_count), 0)
@@ -252,6 +264,7 @@ fn trim_long_run() {
 fn main() {
   label_random_graph()
   label_grid()
+  for seed in [0, 1, 2, 42] { label_shuffled_path(seed) }
   walk_long_path()
   for order in Order.all { add_shortcuts(order) }
   add_diagonals()

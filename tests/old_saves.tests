@@ -53,8 +53,11 @@ test "an old hop count loads as the run that the same calls make today" {
   expect Run.load(hops_after_five_rounds, hops.algorithm<()>()).save() == run.save()
 }
 
-test "an old labeling loads as the run that the same calls make today" {
-  var plain = components.start(three_pairs()), shuffled = components.start_shuffled(three_pairs())
+test "an old labeling loads as the run that its starting states make today" {
+  old_marks = [4, 2, 1, 0, 5, 3]
+  var plain = components.start(three_pairs())
+  var shuffled =
+    Run.new(three_pairs().both_ways(), components.shuffled_algorithm<()>(), node => old_marks[node])
   plain.advance()
   shuffled.advance()
   expect Run.load(labeling, components.algorithm<()>()).save() == plain.save()
@@ -108,3 +111,17 @@ pub const skipping_state: List<u8> = from_hex([
   "3fbfcce3830021b645ed7d404060e00040a10138af0160844947e3984cca55d300000000854947e398019d87b44c",
   "ca000000000081e64d61604100",
 ])
+
+// This labels the path after one round, and is from when every shuffle had the seed 0.
+const shuffled_path: List<u8> = from_hex([
+  "7468696e6b6e6f31df00000000000000139775ce7a5e2d60581f7468696e6b6e6f64652f636f6d706f6e656e7473",
+  "2073687566666c656420318abe094d176e2d9a312d3ded80a089939f3fbfcce3830021b645ed7d46000102030405",
+  "4602010001000560e0004046040201000503a102c5702d96854947e398019d87b44cca0a00060000e0844947e398",
+  "4cca55d300000000854947e398019d87b44cca000000000081e64d66a102610a19ce0160a202610a19ce02600060",
+  "a202610a19ce03600160a202610a19ce04600260a202610a19ce05600360a102610a19ce046040",
+])
+
+test "a labeling with the old shuffle ends with the same labels" {
+  run = Run.load(shuffled_path, components.shuffled_algorithm<()>())
+  expect components.labels_from(run.finish()) == [0, 0, 0, 0, 0, 0]
+}
