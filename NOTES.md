@@ -1,7 +1,7 @@
 # Notes
 
 ## Open questions about the spec
-None.
+- Should a bare checkpoint refuse a skipped field too? Only `Run.save` does, since a user writes a checkpoint with Stet's own `bytes.encode`, which has no such failure. README.md warns of the loss.
 
 ## Rules that must always hold
 1. A message arrives exactly once, at the node it was sent to, in the round after it was sent. If it's combined, it counts exactly once in the combined message.

@@ -226,7 +226,7 @@ A checkpoint that was saved as `bytes.encode(run.checkpoint)` still opens with `
 ### Changing your types
 Once you've run `stet accept`, `stet check` treats the types in a run like any others that you save. It passes a new optional field, and refuses a narrower one.
 
-For any other change, give the type a new `version` and an `upgrade` (`stet doc HOW.migrate`). It needs no `is_saved`. States, messages, weights and totals are upgraded as they're read, from a save or a bare checkpoint, once for each version that has come since.
+To change a field's unit, or make a change that the check refuses, give the type a new `version` and an `upgrade` (`stet doc HOW.migrate`). It needs no `is_saved`. States, messages, weights and totals are upgraded as they're read, from a save or a bare checkpoint, once for each version that has come since.
 
 ```stet
 data AccountV1 is Bytes { dollars: u32 }
