@@ -1,6 +1,7 @@
 import graph as reference
 import random
 import ./graphs
+import /test/shapes { line_by, path, path_pairs, path_through, shuffled_numbers }
 
 test "edges join nodes whichever way they point, and a lone node is its own component" {
   graph = graphs.from_pairs(7, [(4, 1), (4, 6), (5, 2), (2, 5), (3, 3)])
@@ -28,9 +29,7 @@ test "labels agree with the graph library's components" (
 
 // This would run past Stet's limit on a test's work if each node changed its label in each round.
 test "a long path that's numbered in order is labeled quickly" {
-  node_count = 20_000
-  graph = graphs.from_pairs(node_count, List.filled_by(node_count - 1, node => (node, node + 1)))
-  expect label(graph) == List.filled(node_count, 0)
+  expect label(path(20_000)) == List.filled(20_000, 0)
 }
 
 // The ways that a user might number things that lie in a row.
@@ -60,22 +59,6 @@ test "a long strip is labeled quickly, however it's numbered, with a pause or wi
   graph = graphs.from_pairs(node_count, pairs)
   expect label(graph) == List.filled(node_count, 0)
   expect label_with_pause(graph, 100) == List.filled(node_count, 0)
-}
-
-// Joins each node to the next in the line.
-fn path_through(line: [Int]) -> Graph {
-  graphs.from_pairs(line.size, List.filled_by(line.size - 1, at => (line[at], line[at + 1])))
-}
-
-// Lines the nodes up by their keys.
-fn line_by(keys: [Int]) -> List<Int> {
-  List<Int>.filled_by(keys.size, node => node).sorted_by(node => keys[node])
-}
-
-fn shuffled_numbers(count: Size, seed: Int) -> List<Int> {
-  var numbers = List<Int>.filled_by(count, number => number), rng = random.new(seed)
-  rng.shuffle(edit numbers)
-  numbers
 }
 
 test "a long path that its user shuffled is labeled quickly, with a pause or without" {
@@ -134,7 +117,7 @@ fn label_with_pause(graph: Graph, round_count: Size) -> List<Int> {
 }
 
 test "two long paths are labeled quickly in a run that's paused, saved and loaded" {
-  pairs = List.filled_by(19_999, node => (node, node + 1)).filter(((from, _)) => from != 9_999)
+  pairs = path_pairs(20_000).filter(((from, _)) => from != 9_999)
   labels = label_with_pause(graphs.from_pairs(20_000, pairs), 100)
   expect labels == List.filled(10_000, 0) + List.filled(10_000, 10_000)
 }

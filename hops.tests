@@ -1,5 +1,6 @@
 import graph as reference
 import ./graphs
+import /test/shapes
 
 test "hops follow the edges' direction, by the shortest way" {
   graph = graphs.from_pairs(6, [(1, 2), (2, 3), (3, 4), (1, 3), (4, 1), (0, 1)])
@@ -11,8 +12,7 @@ expect count(Graph<()>.new(2), 2) fails UnknownNode { node: 2 }
 expect count(Graph<()>.new(2), -1) fails UnknownNode { node: -1 }
 
 test "after round 0, a path wakes one node at a time" {
-  graph = graphs.from_pairs(100, List.filled_by(99, node => (node, node + 1)))
-  report = start(graph, 0).finish()
+  report = start(shapes.path(100), 0).finish()
   expect report.rounds.size == 100 and report.rounds[1..].all(round => round.activity.steps == 1)
 }
 

@@ -1,6 +1,7 @@
 import sim
 import tasks
 import ./graphs
+import /test/shapes { path, readme_graph }
 
 fn unconnected(node_count: Size) -> Graph { Graph.new(node_count) }
 
@@ -11,7 +12,7 @@ fn spread_largest(node: Node<Int>, inbox: [Int]) -> Outcome<Int, Int> {
 }
 
 test "a value travels one edge in each round, and only nodes with mail wake" {
-  graph = graphs.from_pairs(4, [(0, 1), (1, 2)])
+  graph = readme_graph()
   report = Run.new(graph, Algorithm { step: spread_largest }, node => [9, 1, 2, 3][node]).finish()
   expect report.states == [9, 9, 9, 3]
   expect report.rounds.map(round => round.activity) == [
@@ -108,7 +109,7 @@ test "a paused run shows its pending mail, and isn't finished while there is som
 }
 
 test "pausing anywhere gives the same report" {
-  graph = graphs.from_pairs(4, [(0, 1), (1, 2), (2, 3)])
+  graph = path(4)
   unpaused = Run.new(graph, Algorithm { step: spread_largest }, node => -node)
   var paused = copy unpaused
   paused.advance(each(0..6))
@@ -119,7 +120,7 @@ test "pausing anywhere gives the same report" {
 }
 
 test "a run gives its report so far at any pause, and carries on" {
-  graph = graphs.from_pairs(3, [(0, 1), (1, 2)])
+  graph = path(3)
   var run = Run.new(graph, Algorithm { step: spread_largest }, node => 2 - node)
   expected = run.finish()
   expect run.report() == Report<Int> { states: [2, 1, 0], graph, rounds: [] }

@@ -7,6 +7,7 @@ import thinknode { Algorithm, Change, Checkpoint, Letter, Node, Outcome, Run }
 import thinknode/components
 import thinknode/graphs { Graph }
 import thinknode/hops
+import ./shapes { line_by, path, path_through, shuffled_numbers }
 
 const node_count = 1_000_000
 
@@ -37,26 +38,27 @@ fn label_random_graph() {
   timed("components of a random graph", () => components.label(graph) == expected)
 }
 
-// The nodes are numbered row by row, as an image's pixels are.
-fn label_grid() {
-  width = node_count.isqrt()
+// A square whose edges go right and down. Its nodes are numbered row by row, as an image's pixels
+// are.
+fn grid(width: Size) -> Graph {
   var pairs = List<(Int, Int)>()
-  for node in 0..node_count {
+  for node in 0..width * width {
     if node % width > 0 { pairs.push((node - 1, node)) }
     if node >= width { pairs.push((node - width, node)) }
   }
 
-  graph = graphs.from_pairs(node_count, pairs)
+  graphs.from_pairs(width * width, pairs)
+}
+
+fn label_grid() {
+  graph = grid(node_count.isqrt())
   timed("components of a grid", () => components.label(graph) == List.filled(node_count, 0))
 }
 
 // Each node's place in the line comes from a shuffle.
 fn label_shuffled_path(seed: Int) {
   length = 40_000
-  var places = List<Int>.filled_by(length, node => node), rng = random.new(seed)
-  rng.shuffle(edit places)
-  line = List<Int>.filled_by(length, node => node).sorted_by(node => places[node])
-  graph = graphs.from_pairs(length, List.filled_by(length - 1, at => (line[at], line[at + 1])))
+  graph = path_through(line_by(shuffled_numbers(length, seed)))
   timed("components of a path that's shuffled with the seed {seed}", () => {
     components.label(graph) == List.filled(length, 0)
   }, limit: 1s)
@@ -91,10 +93,6 @@ fn finished_hops(take graph: Graph) -> Run<Int?, Int> {
   run
 }
 
-fn path(length: Size) -> Graph {
-  graphs.from_pairs(length, List.filled_by(length - 1, node => (node, node + 1)))
-}
-
 type Order = first_to_last | last_to_first | shuffled
 
 fn add_shortcuts(order: Order) {
@@ -115,14 +113,12 @@ fn add_shortcuts(order: Order) {
 
 fn add_diagonals() {
   width = node_count.isqrt()
-  var pairs = List<(Int, Int)>(), diagonals = List<(Int, Int, ())>()
+  var diagonals = List<(Int, Int, ())>()
   for node in 0..node_count {
-    if node % width > 0 { pairs.push((node - 1, node)) }
-    if node >= width { pairs.push((node - width, node)) }
     if node % width > 0 and node >= width { diagonals.push((node - width - 1, node, ())) }
   }
 
-  var run = finished_hops(graphs.from_pairs(node_count, pairs))
+  var run = finished_hops(grid(width))
   timed("every diagonal of a grid", () => {
     hops.add_edges(edit run, diagonals) catch _ { return false }
     run.play_on() catch _ { return false }
@@ -151,6 +147,11 @@ fn add_leaves(call: Call) {
   }, limit: 1s)
 }
 
+// Node 0 has an edge to every node.
+fn hub() -> Graph {
+  graphs.from_pairs(node_count, List.filled_by(node_count, node => (0, node)))
+}
+
 // Every node writes to node 0, which drops its edge to each, and notes if they came in order.
 fn leave_hub(node: Node<Bool>, inbox: [Int]) -> Outcome<Bool, Int> {
   if node.round == 0 {
@@ -161,7 +162,7 @@ fn leave_hub(node: Node<Bool>, inbox: [Int]) -> Outcome<Bool, Int> {
 }
 
 fn empty_hub() {
-  graph = graphs.from_pairs(node_count, List.filled_by(node_count, node => (0, node)))
+  graph = hub()
   timed("a hub that hears from every node and drops every edge", () => {
     report = Run.new(graph, Algorithm { step: leave_hub }, _ => false).finish() catch _ {
       return false
@@ -216,8 +217,7 @@ fn wake_from_last_to_first() {
 
 // The hubs take turns, so neither's changes are side by side in the batch.
 fn move_hub() {
-  var run =
-    finished_sums(graphs.from_pairs(node_count, List.filled_by(node_count, node => (0, node))))
+  var run = finished_sums(hub())
   var batch = List<Change<Int, Int>>()
   for node in 0..node_count {
     batch += [:remove_edges(0, node), :add_edge(1, node, ()), :send(0, 1), :wake_all]

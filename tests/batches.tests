@@ -2,6 +2,7 @@ import thinknode {
   Activity, Algorithm, BadAddress, BadChange, BatchActivity, Change, Letter, Node, Outcome, Run,
 }
 import thinknode/graphs { Graph }
+import /test/shapes { readme_graph }
 
 // A state lists the rounds of its node's steps, with a "!" after each in which it was woken. Until
 // round 2, node 0 stays awake and writes to node 1.
@@ -96,7 +97,7 @@ pub fn highest_algorithm() -> Algorithm<Int, Int> {
 }
 
 pub fn finished_highest() -> Run<Int, Int> {
-  graph = graphs.from_pairs(4, [(0, 1), (1, 2)])
+  graph = readme_graph()
   var run = Run.new(graph, highest_algorithm(), node => [9, 1, 2, 3][node])
   run.play_on()
   run
@@ -204,7 +205,7 @@ pub fn spread_then_sum(node: Node<Int, (), Int>, inbox: [Int]) -> Outcome<Int, I
 }
 
 test "README.md's job in two phases takes no steps to wait for the second" {
-  graph = graphs.from_pairs(4, [(0, 1), (1, 2)])
+  graph = readme_graph()
   var job = Run.new(graph, Algorithm { step: spread_then_sum }, node => [9, 1, 2, 3][node])
   job.play_on()
   job.change([:wake_all])

@@ -3,6 +3,7 @@ import thinknode { Checkpoint, Round, Run }
 import thinknode/graphs { Edge }
 import thinknode/hops
 import ./erratic { Digest, ErraticRun, Setup }
+import /test/shapes { path }
 
 fn saved_and_read_back(run: ErraticRun, setup: Setup) -> ErraticRun {
   saved = bytes.encode(run.checkpoint)
@@ -37,7 +38,7 @@ test "saving changes nothing in long runs" { expect_saving_is_harmless(erratic.e
 type HopsCheckpoint = Checkpoint<Int?, Int>
 
 test "a run with no weights or totals can be saved, and isn't read if it's cut short" {
-  var run = hops.start(graphs.from_pairs(3, [(0, 1), (1, 2)]), 0)
+  var run = hops.start(path(3), 0)
   run.advance()
   saved = bytes.encode(run.checkpoint)
   checkpoint = try bytes.try_decode<HopsCheckpoint>(saved)

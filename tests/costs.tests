@@ -4,13 +4,10 @@
 import thinknode { Algorithm, Node, Outcome, Run }
 import thinknode/graphs { Edge, Graph }
 import thinknode/totals { Summable }
+import /test/shapes { path }
 
 const large = 2_000_000
 const path_length = 50_000
-
-fn path() -> Graph {
-  graphs.from_pairs(path_length, List.filled_by(path_length - 1, node => (node, node + 1)))
-}
 
 // Node 0 sends its number down the path, and each node keeps what it hears.
 fn pass_on(node: Node<Int>, inbox: [Int]) -> Outcome<Int, Int> {
@@ -26,7 +23,7 @@ fn better_ranked(a: Int, b: Int, ranks: [Int]) -> Int {
 test "a combiner's setting isn't copied in each round" {
   ranks = List<Int>.filled_by(large, node => node)
   algorithm = Algorithm { step: pass_on, combine: better_ranked(_, _, ranks) }
-  report = Run.new(path(), algorithm, node => node).finish()
+  report = Run.new(path(path_length), algorithm, node => node).finish()
   expect report.rounds.size == path_length and report.states.all(state => state == 0)
 }
 

@@ -5,6 +5,7 @@ import thinknode/hops
 import thinknode/totals { Summable }
 import ./batches { finished_highest, highest_algorithm, spread_then_sum }
 import ./old_saves
+import /test/shapes { readme_graph }
 
 // README.md's first run has finished, and lists records with these steps.
 fn expect_lists(run: Run<Int, Int>, steps: [Int], dropped: Int) {
@@ -30,8 +31,6 @@ test "a run keeps its latest records, and still sums every round" {
   run.keep_rounds(0)
   expect_lists(run, [], dropped: 3)
 }
-
-fn readme_graph() -> Graph { graphs.from_pairs(4, [(0, 1), (1, 2)]) }
 
 test "a run that has dropped records is saved and loaded, and records later rounds as usual" {
   var run = Run.new(readme_graph(), highest_algorithm(), node => [9, 1, 2, 3][node])

@@ -3,10 +3,11 @@ import thinknode { Run }
 import thinknode/components
 import thinknode/graphs { Graph, UnknownNode }
 import thinknode/hops
-import ./old_saves { path, three_pairs }
+import ./old_saves
+import /test/shapes { path, three_pairs }
 
 test "a hop count is brought up to date after each addition" {
-  var run = hops.start(path(), 0)
+  var run = hops.start(path(6), 0)
   run.play_on()
   hops.add_edge(edit run, 0, 4, ())
   run.play_on()
@@ -34,7 +35,7 @@ fn counts_after_additions(take run: Run<Int?, Int>) -> List<Int?> {
 }
 
 test "additions give the same counts before round 0, and after any round" {
-  var run = hops.start(path(), 0)
+  var run = hops.start(path(6), 0)
   run.advance(each(0..=6))
   expect counts_after_additions(run) == [0, 1, 2, 3, 1, 2, 3]
 }
@@ -45,7 +46,7 @@ test "additions give the same counts after an old save is loaded" {
 }
 
 test "a hop count that grows at any pauses ends as a fresh one does" (seed: u16) {
-  var graph = path(), run = hops.start(path(), 0), rng = random.new(seed)
+  var graph = path(6), run = hops.start(path(6), 0), rng = random.new(seed)
   for _ in 0..30 {
     if rng.below(3) == 0 {
       expect hops.add_node(edit run) == graph.add_node()

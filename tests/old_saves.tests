@@ -3,14 +3,8 @@ import bytes
 import codec
 import thinknode { Checkpoint, Run }
 import thinknode/components
-import thinknode/graphs { Graph }
 import thinknode/hops
-
-pub fn path() -> Graph {
-  graphs.from_pairs(6, List.filled_by(5, node => (node, node + 1)))
-}
-
-pub fn three_pairs() -> Graph { graphs.from_pairs(6, [(0, 1), (2, 3), (4, 5)]) }
+import /test/shapes { path, three_pairs }
 
 fn from_hex(lines: [Str]) -> List<u8> {
   codec.from_hex(lines.join("")) else panic("that isn't hex")
@@ -47,7 +41,7 @@ pub const shuffled_labeling: List<u8> = from_hex([
 ])
 
 test "an old hop count loads as the run that the same calls make today" {
-  var run = hops.start(path(), 0)
+  var run = hops.start(path(6), 0)
   expect Run.load(unplayed_hops, hops.algorithm<()>()).save() == run.save()
   run.advance(5)
   expect Run.load(hops_after_five_rounds, hops.algorithm<()>()).save() == run.save()
@@ -83,7 +77,7 @@ const grown_hops_checkpoint: List<u8> = from_hex([
 ])
 
 test "a later save and checkpoint open as the runs that the same calls make today" {
-  var run = hops.start(path(), 0)
+  var run = hops.start(path(6), 0)
   run.advance(5)
   expect Run.load(later_hops_after_five_rounds, hops.algorithm<()>()).save() == run.save()
 

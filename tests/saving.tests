@@ -4,13 +4,10 @@ import thinknode/components
 import thinknode/graphs { Graph }
 import thinknode/hops
 import ./erratic { Setup }
-
-fn path() -> Graph {
-  graphs.from_pairs(6, List.filled_by(5, node => (node, node + 1)))
-}
+import /test/shapes { path, readme_graph }
 
 test "a hop count that's saved and loaded around every round ends as it should" {
-  var run = Run.load(hops.start(path(), 0).save(), hops.algorithm<()>())
+  var run = Run.load(hops.start(path(6), 0).save(), hops.algorithm<()>())
   while not run.is_finished() {
     run.advance()
     run = Run.load(run.save(), hops.algorithm())
@@ -59,7 +56,7 @@ fn highest_named(name: AlgorithmName?) -> Algorithm<Int, Int> {
 }
 
 fn paused_highest(name: AlgorithmName?) -> Run<Int, Int> {
-  graph = graphs.from_pairs(4, [(0, 1), (1, 2)])
+  graph = readme_graph()
   var run = Run.new(graph, highest_named(name), node => [9, 1, 2, 3][node])
   run.advance(2)
   run
@@ -99,7 +96,7 @@ test "a state that contains itself is saved, unless it's too deep to load" {
 }
 
 fn saved_hops() -> List<u8> {
-  var run = hops.start(path(), 0)
+  var run = hops.start(path(6), 0)
   run.advance(2)
   run.save()
 }
@@ -126,7 +123,7 @@ test "a save that's cut short or added to is refused as damaged" {
 }
 
 fn saved_components() -> List<u8> {
-  var run = components.start(path())
+  var run = components.start(path(6))
   run.advance(2)
   expect run.states() == [0, 0, 1, 2, 3, 4]
   run.save()

@@ -3,17 +3,14 @@ import random
 import thinknode { Run }
 import thinknode/graphs { Edge, Graph, UnknownNode }
 import thinknode/hops
-
-fn path_pairs(node_count: Size) -> List<(Int, Int)> {
-  List.filled_by(node_count - 1, node => (node, node + 1))
-}
+import /test/shapes { path, path_pairs }
 
 fn add_at_one_pause(edit run: Run<Int?, Int>, pairs: [(Int, Int)]) {
   hops.add_edges(edit run, pairs.map(((from, to)) => (from, to, ())))
 }
 
 test "a path that gains a shortcut at every tenth node takes a few steps for each node" {
-  var run = hops.start(graphs.from_pairs(2000, path_pairs(2000)), 0)
+  var run = hops.start(path(2000), 0)
   run.play_on()
   run.keep_rounds(0)
   add_at_one_pause(edit run, List.filled_by(199, i => (10 * i, 10 * i + 10)))
@@ -76,7 +73,7 @@ test "only the nodes whose counts improve, and their neighbors, take a step" (
   seed: u16,
   pair_count: PairCount,
 ) {
-  var rng = random.new(seed), run = hops.start(graphs.from_pairs(60, path_pairs(60)), 0)
+  var rng = random.new(seed), run = hops.start(path(60), 0)
   run.play_on()
   run.keep_rounds(0)
   before = copy run.states()
