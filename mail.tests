@@ -1,3 +1,5 @@
+import ./tests/algorithms { bracket }
+
 type Address = Int where 0 <= it < 5
 
 test "each inbox has its node's messages, in the order that they were posted" (
@@ -25,8 +27,6 @@ test "a large batch keeps its order too" {
 }
 
 expect Mail<Int>.empty().inbox(0).is_empty() and Mail<Int>.empty().nodes_with_mail().is_empty()
-
-fn bracket(earlier: Text, later: Text) -> Text { "({earlier} {later})" }
 
 test "a combiner folds each node's messages from the left, and leaves a lone one as it is" {
   var outbox = Outbox<Text>.new(bracket)

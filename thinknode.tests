@@ -1,6 +1,7 @@
 import sim
 import tasks
 import ./graphs
+import ./tests/algorithms { bracket }
 import /test/shapes { path, readme_graph }
 
 fn unconnected(node_count: Size) -> Graph { Graph.new(node_count) }
@@ -153,8 +154,6 @@ test "a round that fails changes nothing, however often it's tried" {
     expect run.awake_nodes() == [0, 1, 2]
   }
 }
-
-fn bracket(earlier: Text, later: Text) -> Text { "({earlier} {later})" }
 
 test "a combiner folds an inbox in its order, and the counts show what it saved" {
   algorithm = Algorithm { step: write_to_node_1, combine: bracket }

@@ -2,7 +2,7 @@ import thinknode {
   Activity, Algorithm, BadAddress, BadChange, BatchActivity, Change, Letter, Node, Outcome, Run,
 }
 import thinknode/graphs { Graph }
-import /test/shapes { readme_graph }
+import ./algorithms { bracket, finished_highest, finished_two_phases }
 
 // A state lists the rounds of its node's steps, with a "!" after each in which it was woken. Until
 // round 2, node 0 stays awake and writes to node 1.
@@ -83,26 +83,6 @@ test "edges are added and removed in the order given, and that wakes nothing" {
   expect run.batch_activity() == BatchActivity { edges_added: 5, edges_removed: 2 }
 }
 
-// This is README.md's first step.
-fn spread_highest(node: Node<Int>, inbox: [Int]) -> Outcome<Int, Int> {
-  highest = max(node.state, inbox.max() else node.state)
-  is_news = node.was_woken or highest > node.state
-  Outcome { state: highest, messages: if is_news { node.to_neighbors(highest) } else { [] } }
-}
-
-fn higher(a: Int, b: Int) -> Int { max(a, b) }
-
-pub fn highest_algorithm() -> Algorithm<Int, Int> {
-  Algorithm { step: spread_highest, combine: higher, name: "highest 2" }
-}
-
-pub fn finished_highest() -> Run<Int, Int> {
-  graph = readme_graph()
-  var run = Run.new(graph, highest_algorithm(), node => [9, 1, 2, 3][node])
-  run.play_on()
-  run
-}
-
 fn expect_ends_with(edit run: Run<Int, Int>, states: [Int], round_count: Int, steps: Int) {
   run.play_on()
   report = run.report()
@@ -117,7 +97,7 @@ test "a run carries on after each batch, and counts their work apart from its ro
   run.change([:add_edge(2, 3, ())])
   expect run.is_finished()
   run.change([:add_node(5), :add_edge(3, 4, ()), :wake(2), :wake(2)])
-  run = Run.load(run.save(), highest_algorithm())
+  run = Run.load(run.save(), run.algorithm)
   expect_ends_with(edit run, [9, 9, 9, 9, 9], 6, 11)
 
   run.change([:set_state(0, 20), :remove_edges(1, 2), :remove_edges(1, 2), :wake_all])
@@ -173,8 +153,6 @@ fn note_inbox(node: Node<Text, (), Int>, inbox: [Text]) -> Outcome<Text, Text, (
   Outcome { state, messages: [Letter { to: 2, message: ["a", "b"][node.id] }], contribution: 1 }
 }
 
-fn bracket(earlier: Text, later: Text) -> Text { "({earlier} {later})" }
-
 test "batches' messages come after the steps', in order, and are delivered by the next round" {
   combines = each(false, true)
   algorithm = Algorithm { step: note_inbox, combine: if combines { bracket } else { none } }
@@ -193,22 +171,7 @@ test "batches' messages come after the steps', in order, and are delivered by th
   ]
 }
 
-// First the highest scores spread. Then, when it's woken, each node adds its score to the total.
-pub fn spread_then_sum(node: Node<Int, (), Int>, inbox: [Int]) -> Outcome<Int, Int, (), Int> {
-  if node.was_woken and node.round > 0 {
-    return Outcome { state: node.state, contribution: node.state }
-  }
-
-  highest = max(node.state, inbox.max() else node.state)
-  is_news = node.round == 0 or highest > node.state
-  Outcome { state: highest, messages: if is_news { node.to_neighbors(highest) } else { [] } }
-}
-
 test "README.md's job in two phases takes no steps to wait for the second" {
-  graph = readme_graph()
-  var job = Run.new(graph, Algorithm { step: spread_then_sum }, node => [9, 1, 2, 3][node])
-  job.play_on()
-  job.change([:wake_all])
-  job.play_on()
+  job = finished_two_phases()
   expect job.rounds().last()?.total == 30 and job.report().activity().steps == 7 + 4
 }

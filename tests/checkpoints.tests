@@ -2,38 +2,16 @@ import bytes { Bytes }
 import thinknode { Checkpoint, Round, Run }
 import thinknode/graphs { Edge }
 import thinknode/hops
-import ./erratic { Digest, ErraticRun, Setup }
+import ./erratic { Setup, expect_saving_is_harmless }
 import /test/shapes { path }
 
-fn saved_and_read_back(run: ErraticRun, setup: Setup) -> ErraticRun {
-  saved = bytes.encode(run.checkpoint)
-  checkpoint = bytes.try_decode<Checkpoint<Int, Int, Int, Digest>>(saved)
-    else panic("the checkpoint was refused")
-
-  Run.resume(checkpoint, erratic.algorithm(setup))
-}
-
-// Saves the run before its first round and after each one, even one that fails.
-fn expect_saving_is_harmless(setup: Setup) {
-  expected = erratic.ending_of(erratic.start(setup))
-  var run = saved_and_read_back(erratic.start(setup), setup), has_failed = false
-  while not run.is_finished() and not has_failed {
-    run.advance() catch problem {
-      expect expected == :failed(problem)
-      has_failed = true
-    }
-
-    run = saved_and_read_back(run, setup)
-  }
-
-  expect erratic.ending_of(run) == expected
-}
-
 test "a run that's saved after every round gives the same report or failure" (setup: Setup) {
-  expect_saving_is_harmless(setup)
+  expect_saving_is_harmless(setup, :bare_checkpoint)
 }
 
-test "saving changes nothing in long runs" { expect_saving_is_harmless(erratic.each_long_setup()) }
+test "saving changes nothing in long runs" {
+  expect_saving_is_harmless(erratic.each_long_setup(), :bare_checkpoint)
+}
 
 type HopsCheckpoint = Checkpoint<Int?, Int>
 

@@ -3,9 +3,8 @@ import thinknode { Activity, Algorithm, BadAddress, BatchActivity, Letter, Node,
 import thinknode/graphs { Graph }
 import thinknode/hops
 import thinknode/totals { Summable }
-import ./batches { finished_highest, highest_algorithm, spread_then_sum }
+import ./algorithms { finished_highest, finished_two_phases, start_highest }
 import ./old_saves
-import /test/shapes { readme_graph }
 
 // README.md's first run has finished, and lists records with these steps.
 fn expect_lists(run: Run<Int, Int>, steps: [Int], dropped: Int) {
@@ -33,10 +32,10 @@ test "a run keeps its latest records, and still sums every round" {
 }
 
 test "a run that has dropped records is saved and loaded, and records later rounds as usual" {
-  var run = Run.new(readme_graph(), highest_algorithm(), node => [9, 1, 2, 3][node])
+  var run = start_highest("highest 1")
   run.advance(2)
   run.keep_rounds(1)
-  run = Run.load(run.save(), highest_algorithm())
+  run = Run.load(run.save(), run.algorithm)
   run.play_on()
   expect_lists(run, [2, 1], dropped: 1)
 }
@@ -58,10 +57,7 @@ test "an earlier report keeps its records, and the batches' counts stay" {
 }
 
 test "a record that's kept has its total" {
-  var job = Run.new(readme_graph(), Algorithm { step: spread_then_sum }, node => [9, 1, 2, 3][node])
-  job.play_on()
-  job.change([:wake_all])
-  job.play_on()
+  var job = finished_two_phases()
   job.keep_rounds(1)
   expect job.rounds() is [round] and round.activity.steps == 4 and round.total == 30
   expect job.rounds_dropped() == 3 and job.report().activity().steps == 11

@@ -3,7 +3,7 @@
 import bytes { Bytes }
 import fnv
 import random
-import thinknode { Algorithm, BadAddress, Change, Letter, Node, Outcome, Report, Run }
+import thinknode { Algorithm, BadAddress, Change, Checkpoint, Letter, Node, Outcome, Report, Run }
 import thinknode/graphs { Edge }
 import thinknode/totals { Summable }
 
@@ -130,4 +130,35 @@ pub type Ending = reported(Report<Int, Int, Digest>) | failed(BadAddress)
 
 pub fn ending_of(run: ErraticRun) -> Ending {
   :reported(run.finish() catch problem { return :failed(problem) })
+}
+
+// The two ways that a run can be turned into bytes and back.
+pub type Route = save | bare_checkpoint
+
+fn read_back(run: ErraticRun, setup: Setup, route: Route) -> ErraticRun {
+  match route {
+    :save => Run.load(run.save(), algorithm(setup))
+    :bare_checkpoint => {
+      checkpoint = bytes.try_decode<Checkpoint<Int, Int, Int, Digest>>(bytes.encode(run.checkpoint))
+        else panic("the checkpoint was refused")
+
+      Run.resume(checkpoint, algorithm(setup))
+    }
+  }
+}
+
+// Saves the run before its first round and after each one, even one that fails.
+pub fn expect_saving_is_harmless(setup: Setup, route: Route) {
+  expected = ending_of(start(setup))
+  var run = read_back(start(setup), setup, route), has_failed = false
+  while not run.is_finished() and not has_failed {
+    run.advance() catch problem {
+      expect expected == :failed(problem)
+      has_failed = true
+    }
+
+    run = read_back(run, setup, route)
+  }
+
+  expect ending_of(run) == expected
 }

@@ -3,8 +3,9 @@ import thinknode { Algorithm, AlgorithmName, Names, Node, Outcome, Run }
 import thinknode/components
 import thinknode/graphs { Graph }
 import thinknode/hops
-import ./erratic { Setup }
-import /test/shapes { path, readme_graph }
+import ./algorithms { highest_named, start_highest }
+import ./erratic { Setup, expect_saving_is_harmless }
+import /test/shapes { path }
 
 test "a hop count that's saved and loaded around every round ends as it should" {
   var run = Run.load(hops.start(path(6), 0).save(), hops.algorithm<()>())
@@ -18,46 +19,16 @@ test "a hop count that's saved and loaded around every round ends as it should" 
   expect report.activity().steps == 11 and report.activity().messages_sent == 5
 }
 
-// Saves the run before its first round and after each one, even one that fails.
-fn expect_saving_is_harmless(setup: Setup) {
-  expected = erratic.ending_of(erratic.start(setup))
-  var run = Run.load(erratic.start(setup).save(), erratic.algorithm(setup)), has_failed = false
-  while not run.is_finished() and not has_failed {
-    run.advance() catch problem {
-      expect expected == :failed(problem)
-      has_failed = true
-    }
-
-    run = Run.load(run.save(), erratic.algorithm(setup))
-  }
-
-  expect erratic.ending_of(run) == expected
-}
-
 test "saving and loading change neither the report nor the failure" (setup: Setup) {
-  expect_saving_is_harmless(setup)
+  expect_saving_is_harmless(setup, :save)
 }
 
 test "saving and loading change neither in long runs" {
-  expect_saving_is_harmless(erratic.each_long_setup())
-}
-
-// This is README.md's first algorithm, as it was written before `was_woken`.
-fn spread_highest(node: Node<Int>, inbox: [Int]) -> Outcome<Int, Int> {
-  highest = max(node.state, inbox.max() else node.state)
-  is_news = node.round == 0 or highest > node.state
-  Outcome { state: highest, messages: if is_news { node.to_neighbors(highest) } else { [] } }
-}
-
-fn higher(a: Int, b: Int) -> Int { max(a, b) }
-
-fn highest_named(name: AlgorithmName?) -> Algorithm<Int, Int> {
-  Algorithm { step: spread_highest, combine: higher, name }
+  expect_saving_is_harmless(erratic.each_long_setup(), :save)
 }
 
 fn paused_highest(name: AlgorithmName?) -> Run<Int, Int> {
-  graph = readme_graph()
-  var run = Run.new(graph, highest_named(name), node => [9, 1, 2, 3][node])
+  var run = start_highest(name)
   run.advance(2)
   run
 }
