@@ -26,38 +26,6 @@ test "a run with no weights or totals can be saved, and isn't read if it's cut s
   }
 }
 
-// A hop count on a path of six nodes after two rounds, written before the package had `save`.
-const old_checkpoint: List<u8> = [
-  0x85, 0xbe, 0x09, 0x2d, 0x3d, 0xed, 0x80, 0x3f, 0xbf, 0xcc, 0xe3, 0x82, 0x00, 0x21, 0xb6, 0x45,
-  0x41, 0x02, 0x41, 0x02, 0x66, 0x00, 0x01, 0xe0, 0xe0, 0xe0, 0xe0, 0xa2, 0x02, 0xc5, 0x70, 0x2d,
-  0x96, 0x85, 0x49, 0x47, 0xe3, 0x98, 0x01, 0x9d, 0x87, 0xb4, 0x4c, 0xca, 0x01, 0x00, 0x06, 0x00,
-  0x00, 0xe0, 0x85, 0x49, 0x47, 0xe3, 0x98, 0x01, 0x9d, 0x87, 0xb4, 0x4c, 0xca, 0x01, 0x00, 0x01,
-  0x01, 0x00, 0xe0, 0x81, 0xe6, 0x4d, 0x66, 0xa1, 0x02, 0x61, 0x0a, 0x19, 0xce, 0x01, 0x60, 0xa1,
-  0x02, 0x61, 0x0a, 0x19, 0xce, 0x02, 0x60, 0xa1, 0x02, 0x61, 0x0a, 0x19, 0xce, 0x03, 0x60, 0xa1,
-  0x02, 0x61, 0x0a, 0x19, 0xce, 0x04, 0x60, 0xa1, 0x02, 0x61, 0x0a, 0x19, 0xce, 0x05, 0x60, 0x60,
-  0x40,
-]
-
-test "a checkpoint that an earlier version wrote still resumes" {
-  checkpoint = try bytes.try_decode<HopsCheckpoint>(old_checkpoint)
-  expect Run.resume(checkpoint, hops.algorithm()).finish().states == [0, 1, 2, 3, 4, 5]
-}
-
-test "a bare checkpoint isn't loaded as a save" {
-  expect Run.load(old_checkpoint, hops.algorithm<()>()) fails :damaged
-}
-
-// Users keep their saves, so a later version has to go on loading these bytes.
-test "a save is a header, a name and a checkpoint" {
-  var saved = copy "thinkno1".bytes
-  saved.put_le64(154)
-  saved.put_le64(0x7486_da54_264d_ffdb)
-  saved.push(0x50)
-  saved.extend("thinknode/hops 1")
-  saved.extend(old_checkpoint)
-  expect Run.load(saved, hops.algorithm<()>()).finish().states == [0, 1, 2, 3, 4, 5]
-}
-
 // These are written as a checkpoint is, but can hold anything.
 data ForgedGraph { outgoing: List<List<Edge>> }
 

@@ -64,7 +64,7 @@ test "a record that's kept has its total" {
 }
 
 test "an old save has dropped nothing, and can drop its records" {
-  var run = Run.load(old_saves.later_hops_after_five_rounds, hops.algorithm<()>())
+  var run = Run.load(old_saves.pre_drop_hops_save, hops.algorithm<()>())
   expect run.rounds().size == 5 and run.rounds_dropped() == 0
 
   run.keep_rounds(2)

@@ -41,7 +41,7 @@ test "additions give the same counts before round 0, and after any round" {
 }
 
 test "additions give the same counts after an old save is loaded" {
-  run = Run.load(old_saves.hops_after_five_rounds, hops.algorithm<()>())
+  run = Run.load(old_saves.pre_batch_hops_save, hops.algorithm<()>())
   expect counts_after_additions(run) == [0, 1, 2, 3, 1, 2, 3]
 }
 
@@ -133,8 +133,10 @@ test "labels are brought up to date after each addition" {
 }
 
 test "an old save of either labeling can grow" {
-  expect_pairs_grow(:plain, Run.load(old_saves.labeling, components.algorithm<()>()))
-  shuffled = Run.load(old_saves.shuffled_labeling, components.shuffled_algorithm<()>())
+  plain = Run.load(old_saves.pre_batch_labeling_save, components.algorithm<()>())
+  expect_pairs_grow(:plain, plain)
+  shuffled =
+    Run.load(old_saves.pre_batch_shuffled_labeling_save, components.shuffled_algorithm<()>())
   expect_pairs_grow(:shuffled, shuffled)
 }
 

@@ -40,7 +40,7 @@ test "nor is one whose message has such a type inside, even with no message pend
 test "a missing name is the first reason" { expect lossy_run(none).save() fails :unnamed }
 
 test "an old save that skipped a field still loads" {
-  run = Run.load(old_saves.skipping_state, resting<Lossy, Int>("rest"))
+  run = Run.load(old_saves.pre_version_skipped_field_save, resting<Lossy, Int>("rest"))
   expect run.finish().states == [Lossy { kept: 1, lost: 0 }]
 }
 

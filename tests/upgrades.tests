@@ -65,8 +65,8 @@ test "accounts that were saved in dollars are loaded in cents, and aren't conver
   run = each(
     load<Cents>(two_accounts().save()),
     resume<Cents>(bytes.encode(two_accounts().checkpoint)),
-    load<Cents>(old_saves.dollar_accounts),
-    resume<Cents>(old_saves.dollar_checkpoint),
+    load<Cents>(old_saves.pre_version_dollars_save),
+    resume<Cents>(old_saves.pre_version_dollars_checkpoint),
   )
 
   expect run.states().map(account => account.balance) == [300, 400]
