@@ -2,13 +2,7 @@
 # Keeping a type in a run mustn't change what `stet check` says of a change to it. This tries each
 # change with the type saved by itself, and then in each place where a run holds a user's values.
 set -e
-package=$PWD
-scratch=$(mktemp -d)
-trap 'rm -rf "$scratch"' EXIT
-cd "$scratch"
-stet new user tool empty
-cd user
-stet add "$package" me/thinknode
+. test/new_user.sh
 
 # Takes the type that the program saves, and the declaration of Item.
 write_program() {

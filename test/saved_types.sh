@@ -2,13 +2,7 @@
 # Releases a program that saves a run, and then changes that program's types. Only a separate
 # program, with its own saved/, shows what `stet check` makes of each change.
 set -e
-package=$PWD
-scratch=$(mktemp -d)
-trap 'rm -rf "$scratch"' EXIT
-cd "$scratch"
-stet new user tool empty
-cd user
-stet add "$package" me/thinknode
+. test/new_user.sh
 
 # Takes the declarations of Score and Settings, and uses $total. The program prints a save, or loads
 # the one that it's given and prints its state.
