@@ -102,6 +102,10 @@ test "a graph that's numbered by another's marks is labeled in a few steps too" 
   expect start_shuffled(path_through(line_by(marks))).finish().activity().steps <= 30 * 500
 }
 
+test "a path of six nodes always starts with the same marks" {
+  expect start_shuffled(path(6)).states() == [3, 0, 5, 1, 4, 2]
+}
+
 test "the same edges give the same marks, in any order" (edges: List<(NodeId, NodeId)>) {
   pairs = edges.map(((from, to)) => (Int(from), Int(to)))
   marks = start_shuffled(graphs.from_pairs(16, pairs)).report().states

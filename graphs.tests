@@ -35,6 +35,16 @@ test "both_ways adds each edge's opposite, with its weight" {
   expect both.edges_from(2) == [Edge { to: 1, weight: 20 }]
 }
 
+test "both_ways adds an opposite even for a loop, or for an edge that has one" {
+  var graph = Graph<Int>.new(2)
+  graph.add_edge(0, 0, 5)
+  graph.add_edge(0, 1, 6)
+  graph.add_edge(1, 0, 7)
+  both = graph.both_ways()
+  expect both.edges_from(0).map(edge => (edge.to, edge.weight)) == [(0, 5), (1, 6), (0, 5), (1, 7)]
+  expect both.edges_from(1).map(edge => (edge.to, edge.weight)) == [(0, 7), (0, 6)]
+}
+
 type Neighbor = Int where 0 <= it < 3
 type Request = link(Neighbor, Int) | unlink(Neighbor)
 

@@ -16,6 +16,13 @@ test "after round 0, a path wakes one node at a time" {
   expect report.rounds.size == 100 and report.rounds[1..].all(round => round.activity.steps == 1)
 }
 
+test "any node may start with a count, which a lower offer replaces" {
+  counts: List<Int?> = [0, none, 9, none, 0, none]
+  report = Run.new(shapes.path(6), algorithm<()>(), node => counts[node]).finish()
+  expect report.states == [0, 1, 2, 3, 0, 1]
+  expect report.rounds.map(round => round.activity.steps) == [6, 3, 2, 1, 1]
+}
+
 type NodeId = Int where 0 <= it < 10
 
 test "counts agree with the graph library's shortest paths" (

@@ -4,9 +4,10 @@
 // - pre_batch: the first, from before a run could be changed by a batch.
 // - pre_drop: has what batches need, and is from before records could be dropped.
 // - pre_version: has what dropping needs too, but doesn't say which versions of its types it holds.
+// - versioned: says those too. This is what the package writes today.
 import bytes
 import codec
-import thinknode { Checkpoint, Run }
+import thinknode { Activity, Algorithm, Checkpoint, Node, Outcome, Run }
 import thinknode/components
 import thinknode/hops
 import /test/shapes { path, three_pairs }
@@ -150,4 +151,41 @@ const pre_version_shuffled_labeling_save: List<u8> = from_hex([
 test "a labeling with the old shuffle ends with the same labels" {
   run = Run.load(pre_version_shuffled_labeling_save, components.shuffled_algorithm<()>())
   expect components.labels_from(run.finish()) == [0, 0, 0, 0, 0, 0]
+}
+
+// This has a step's mail and a batch's, woken nodes, and the total of a round that was dropped.
+const versioned_adding_save: List<u8> = from_hex([
+  "7468696e6b6e6f318700000000000000cf346196b5b7de7146616464696e678abe094d176e2d9a312d3ded80a089",
+  "939f3fbfcce3830021b645ed7d420102420102620142010a0601420003440102030460844947e3984cca55d30100",
+  "0001854947e398019d87b44cca020003000081e64d64a102610a19ce0160a102610a19ce02606060420003",
+])
+
+fn add_up(node: Node<Int, (), Int>, inbox: [Int]) -> Outcome<Int, Int, (), Int> {
+  state = node.state
+  if node.round == 0 {
+    return Outcome { state, messages: node.to_neighbors(state), contribution: state }
+  }
+
+  bonus = if node.was_woken { 100 } else { 0 }
+  Outcome { state: state + inbox.sum() + (node.total else 0) + bonus }
+}
+
+fn adding() -> Algorithm<Int, Int, (), Int> { Algorithm { step: add_up, name: "adding" } }
+
+test "a run that has had a batch and dropped its records is saved as exactly those bytes" {
+  var run = Run.new(path(3), adding(), node => node + 1)
+  run.advance()
+  run.keep_rounds(0)
+  run.change([:send(1, 10), :wake(0), :add_node(4)])
+  expect run.save() == versioned_adding_save
+}
+
+test "that save carries on with its mail, its woken nodes and its last total" {
+  run = Run.load(versioned_adding_save, adding())
+  expect run.inbox(1) == [1, 10] and run.awake_nodes() == [0, 3]
+
+  report = run.finish()
+  expect report.states == [107, 19, 11, 110]
+  expect report.rounds.size == 1 and report.rounds_dropped == 1
+  expect report.activity() == Activity { steps: 7, messages_sent: 2, messages_delivered: 3 }
 }

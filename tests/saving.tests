@@ -1,5 +1,5 @@
 import bytes { Bytes }
-import thinknode { Algorithm, AlgorithmName, Names, Node, Outcome, Run }
+import thinknode { Algorithm, AlgorithmName, LoadError, Names, Node, Outcome, Run, SaveError }
 import thinknode/components
 import thinknode/graphs { Graph }
 import thinknode/hops
@@ -128,4 +128,14 @@ test "the same step under a name that's nearly the same is another algorithm" {
 test "a whole save with the right name is refused if it can't be read as the algorithm's types" {
   expect Run.load(saved_hops(), highest_named(hops.algorithm<()>().name)) fails :other_types
   expect Run.load(saved_hops(), hops.algorithm<F64>()) fails :other_types
+}
+
+test "each failure says what's wrong" {
+  expect "{SaveError.unnamed}" == "a run can't be saved unless its algorithm has a name"
+  expect "{SaveError.skipped_field}"
+    == "the run has a type that skips a field, which a save would lose"
+  expect "{SaveError.too_deep}" == "the run has a value that's nested too deeply to be loaded again"
+  expect "{LoadError.unnamed}" == "a run can't be loaded unless its algorithm has a name"
+  expect "{LoadError.damaged}" == "the bytes are damaged, or aren't a saved run"
+  expect "{LoadError.other_types}" == "the saved run can't be read as the algorithm's types"
 }

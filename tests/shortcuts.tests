@@ -1,12 +1,27 @@
 // A hop count that gains many edges at one pause.
 import random
-import thinknode { Run }
+import thinknode { BatchActivity, Run }
 import thinknode/graphs { Edge, Graph, UnknownNode }
 import thinknode/hops
 import /test/shapes { path, path_pairs }
 
 fn add_at_one_pause(edit run: Run<Int?, Int>, pairs: [(Int, Int)]) {
   hops.add_edges(edit run, pairs.map(((from, to)) => (from, to, ())))
+}
+
+test "each node that comes closer is sent its new count, and takes it in the next round" {
+  var run = hops.start(path(6), 0)
+  run.play_on()
+  played = run.rounds().size
+  add_at_one_pause(edit run, [(0, 3), (0, 4), (5, 1)])
+  expect run.states() == [0, 1, 2, 3, 4, 5] and not run.is_finished()
+  expect run.inbox(3) == [1] and run.inbox(4) == [1] and run.inbox(5) == [2]
+  for node in 0..3 { expect run.inbox(node).is_empty() }
+  expect run.batch_activity() == BatchActivity { edges_added: 3, messages_sent: 3 }
+
+  run.play_on()
+  expect run.rounds()[played..].map(round => round.activity.steps) == [3, 3]
+  expect run.states() == [0, 1, 2, 1, 1, 2]
 }
 
 test "a path that gains a shortcut at every tenth node takes a few steps for each node" {

@@ -1,6 +1,6 @@
 import bytes { Anywhere, Bytes }
 import json { Json }
-import thinknode { Algorithm, AlgorithmName, Node, Outcome, Run }
+import thinknode { Algorithm, AlgorithmName, Checkpoint, Node, Outcome, Run }
 import thinknode/graphs { Graph }
 import thinknode/totals { Summable }
 import ./old_saves
@@ -42,6 +42,12 @@ test "a missing name is the first reason" { expect lossy_run(none).save() fails 
 test "an old save that skipped a field still loads" {
   run = Run.load(old_saves.pre_version_skipped_field_save, resting<Lossy, Int>("rest"))
   expect run.finish().states == [Lossy { kept: 1, lost: 0 }]
+}
+
+test "a bare checkpoint loses a skipped field, with no failure" {
+  run = lossy_run("rest")
+  checkpoint = try bytes.try_decode<Checkpoint<Lossy, Int>>(bytes.encode(run.checkpoint))
+  expect Run.resume(checkpoint, run.algorithm).states() == [Lossy { kept: 1, lost: 0 }]
 }
 
 // This lets any type be a total.
