@@ -102,7 +102,7 @@ pub fn Run.change(edit self, take batch: List<Change<State, Message, Weight>>) f
   check_batch(batch, @graph().node_count())
   deferred = @checkpoint.make_changes(batch, @algorithm.combine)
   woken = deferred.nodes_to_wake(@graph().node_count())
-  @checkpoint.change_edges(deferred)
+  @checkpoint.make_queued_edge_changes(deferred)
   @checkpoint.wake(woken)
 
   prove every node: Int {
@@ -165,7 +165,7 @@ type Deferred<Weight: Owned + Copy> {
   wakes_all: Bool = false,
 }
 
-fn Deferred.change_edges(edit self, node: Int, take change: EdgeChange<Weight>) {
+fn Deferred.queue_edge_change(edit self, node: Int, take change: EdgeChange<Weight>) {
   @edge_changes.get_or_insert(node, []).push(change)
 }
 
@@ -233,8 +233,8 @@ fn Checkpoint.make_change(
       @states.push(state)
       @batch_activity.nodes_added += 1
     }
-    :add_edge(from, to, weight) => deferred.change_edges(from, :add(Edge { to, weight }))
-    :remove_edges(from, to) => deferred.change_edges(from, :remove(to))
+    :add_edge(from, to, weight) => deferred.queue_edge_change(from, :add(Edge { to, weight }))
+    :remove_edges(from, to) => deferred.queue_edge_change(from, :remove(to))
     :set_state(node, state) => @states[node] = state
     :send(to, message) => {
       @mail.add(Letter { to, message }, combiner)
@@ -245,7 +245,7 @@ fn Checkpoint.make_change(
   }
 }
 
-fn Checkpoint.change_edges(edit self, take deferred: Deferred<Weight>) {
+fn Checkpoint.make_queued_edge_changes(edit self, take deferred: Deferred<Weight>) {
   proved require deferred.fits(@graph.node_count())
   claim every node in 0..@graph.node_count() {
     identical(
@@ -259,15 +259,15 @@ fn Checkpoint.change_edges(edit self, take deferred: Deferred<Weight>) {
   claim @batch_activity.edges_removed - old @batch_activity.edges_removed
     == (old @graph).edge_count() + (old deferred).edges_to_add() - @graph.edge_count()
 
-  var by_node = deferred.edge_changes.into_list(), counts = Activity {}
+  var by_node = deferred.edge_changes.into_list()
   prove added_in(by_node) == (old deferred).edges_to_add()
   prove every node, _ in (old deferred).edge_changes { is_listed(by_node, node) }
   by_node.sort_by_int(entry => entry.0)
   prove every entry in by_node { identical(entry.1, (old deferred).changes_at(entry.0)) }
   prove every node, _ in (old deferred).edge_changes { is_listed(by_node, node) }
-  make_edge_changes(edit @graph, by_node, edit counts)
-  @batch_activity.edges_added += counts.edges_added
-  @batch_activity.edges_removed += counts.edges_removed
+  counts = make_edge_changes(edit @graph, by_node)
+  @batch_activity.edges_added += counts.added
+  @batch_activity.edges_removed += counts.removed
 }
 
 fn Checkpoint.wake(edit self, take nodes: List<Int>) {

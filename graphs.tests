@@ -48,7 +48,7 @@ test "both_ways adds an opposite even for a loop, or for an edge that has one" {
 type Neighbor = Int where 0 <= it < 3
 type Request = link(Neighbor, Int) | unlink(Neighbor)
 
-test "a batch of changes is the same as making them one at a time" (
+test "making a node's edge changes together is the same as making them one at a time" (
   first: List<(Neighbor, Int)>,
   requests: List<Request>,
 ) {

@@ -17,7 +17,7 @@ test "each inbox has its node's messages, in the order that they were posted" (
 }
 
 // A long list is sorted by another method than a short one.
-test "a large batch keeps its order too" {
+test "a large outbox keeps its order too" {
   var outbox = Outbox<Int>.new(none)
   for n in 0..20_000 { outbox.post(Letter { to: n * 7 % 1000, message: n }) }
   mail = outbox.into_mail()

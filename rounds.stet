@@ -2,14 +2,14 @@
 
 part of thinknode
 
-// A node, and the changes that its step made to its edges.
-type EdgeBatch<Weight> = (Int, List<EdgeChange<Weight>>)
+// A node, and the changes to make to its edges, in order.
+type NodeEdgeChanges<Weight> = (Int, List<EdgeChange<Weight>>)
 
 // What a round's steps did. It's kept apart from the run until all of them have been taken, so that
 // no step sees another's work, and a round that fails leaves no trace.
-type Changes<State: Owned + Copy, Message: Owned + Copy, Weight: Owned + Copy, Total: Summable> {
+type RoundWork<State: Owned + Copy, Message: Owned + Copy, Weight: Owned + Copy, Total: Summable> {
   states: List<(Int, State)> = [],
-  edges: List<EdgeBatch<Weight>> = [],
+  edges: List<NodeEdgeChanges<Weight>> = [],
   awake: List<Int> = [],
   outbox: Outbox<Message>,
   activity: Activity = Activity {},
@@ -62,7 +62,7 @@ fn Checkpoint.step_node(
 fn Checkpoint.take_steps<State, Message, Weight, Total: Summable>(
   self,
   algorithm: Algorithm<State, Message, Weight, Total>,
-) -> Changes<State, Message, Weight, Total> fails BadAddress {
+) -> RoundWork<State, Message, Weight, Total> fails BadAddress {
   from algorithm  // The outbox borrows its combiner.
   claim if fails problem { @is_to_blame(algorithm, problem) }
   claim if succeeds {
@@ -70,11 +70,11 @@ fn Checkpoint.take_steps<State, Message, Weight, Total: Summable>(
   }
 
   claim if succeeds {
-    result.fit(@graph.node_count()) and result.are_from(self, algorithm, @steppers())
+    result.fits(@graph.node_count()) and result.is_from(self, algorithm, @steppers())
   }
 
-  claim if succeeds { result.have_edges_from(self, algorithm, @steppers()) }
-  claim if succeeds { result.have_counts_from(self, algorithm, @steppers()) }
+  claim if succeeds { result.has_edges_from(self, algorithm, @steppers()) }
+  claim if succeeds { result.has_counts_from(self, algorithm, @steppers()) }
   claim if succeeds and algorithm.combine is none {
     result.outbox.size() == result.activity.messages_sent
   }
@@ -89,26 +89,24 @@ fn Checkpoint.take_steps<State, Message, Weight, Total: Summable>(
     }
   }
 
-  var changes = Changes<State, Message, Weight, Total> { outbox: Outbox.new(algorithm.combine) }
-  changes.activity.messages_delivered = @mail.message_count()
+  var work = RoundWork<State, Message, Weight, Total> { outbox: Outbox.new(algorithm.combine) }
+  work.activity.messages_delivered = @mail.message_count()
 
   // Going in ascending order is what puts each inbox in order of sender.
   due = @due_nodes()
   for at, id in due {
     invariant every node in due[..at] { @is_well_addressed(algorithm, node) }
-    invariant changes.fit(@graph.node_count())
-    invariant changes.are_from(self, algorithm, due[..at])
-    invariant changes.have_edges_from(self, algorithm, due[..at])
-    invariant changes.have_counts_from(self, algorithm, due[..at])
-    invariant if algorithm.combine is none {
-      changes.outbox.size() == changes.activity.messages_sent
-    }
+    invariant work.fits(@graph.node_count())
+    invariant work.is_from(self, algorithm, due[..at])
+    invariant work.has_edges_from(self, algorithm, due[..at])
+    invariant work.has_counts_from(self, algorithm, due[..at])
+    invariant if algorithm.combine is none { work.outbox.size() == work.activity.messages_sent }
 
-    invariant identical(changes.total, @total_from(algorithm, due[..at]))
-    invariant identical(changes.outbox.combiner(), algorithm.combine)
+    invariant identical(work.total, @total_from(algorithm, due[..at]))
+    invariant identical(work.outbox.combiner(), algorithm.combine)
     invariant every node: Int {
       identical(
-        changes.outbox.held_for(node),
+        work.outbox.held_for(node),
         inbox_from(@sent_by(algorithm, due[..at]), node, algorithm.combine),
       )
     }
@@ -121,23 +119,23 @@ fn Checkpoint.take_steps<State, Message, Weight, Total: Summable>(
       fail BadAddress { round: @next_round_number(), from: id, to }
     }
 
-    prove every node in changes.awake { node < id }
-    prove every batch in changes.edges { batch.0 < id }
+    prove every node in work.awake { node < id }
+    prove every entry in work.edges { entry.0 < id }
     prove identical(@edge_changes_of(algorithm, id), outcome.edge_changes)
     prove identical(@letters_from(algorithm, due[at]), outcome.messages)
     spec sent = @sent_by(algorithm, due[..at])
-    spec outbox = changes.outbox
+    spec outbox = work.outbox
     spec letters = outcome.messages
-    changes.add(id, outcome)
-    prove identical(changes.total, @total_from(algorithm, due[..at + 1]))
+    work.add(id, outcome)
+    prove identical(work.total, @total_from(algorithm, due[..at + 1]))
     proof @one_more_sender(algorithm, due, at)
 
     // The proof passes without this, but only by a much longer search.
-    prove added_in(changes.edges) == @count_added(algorithm, due[..at + 1])
-      and removed_in(@graph, changes.edges) == @count_removed(algorithm, due[..at + 1])
+    prove added_in(work.edges) == @count_added(algorithm, due[..at + 1])
+      and removed_in(@graph, work.edges) == @count_removed(algorithm, due[..at + 1])
 
     prove every node: Int {
-      identical(changes.outbox.held_for(node), inbox_from(sent + letters, node, algorithm.combine))
+      identical(work.outbox.held_for(node), inbox_from(sent + letters, node, algorithm.combine))
     } by {
       outbox.posting_more(sent, letters, node)
     }
@@ -145,7 +143,7 @@ fn Checkpoint.take_steps<State, Message, Weight, Total: Summable>(
     prove identical(@sent_by(algorithm, due[..at + 1]), sent + letters)
   }
 
-  changes
+  work
 }
 
 // Returns the first node that the outcome names and the graph doesn't have.
@@ -167,7 +165,7 @@ fn Outcome.unknown_address<State, Message, Weight: Owned + Copy, Total>(
   @edge_changes.first_where(change => not graph.has_node(change.neighbor()))?.neighbor()
 }
 
-fn Changes.add(edit self, id: Int, take outcome: Outcome<State, Message, Weight, Total>) {
+fn RoundWork.add(edit self, id: Int, take outcome: Outcome<State, Message, Weight, Total>) {
   claim identical(@states, old @states + [(id, (old outcome).state)])
   claim @awake == if (old outcome).stays_awake { old @awake + [id] } else { old @awake }
   claim if (old outcome).edge_changes.is_empty() {
@@ -206,36 +204,34 @@ fn Changes.add(edit self, id: Int, take outcome: Outcome<State, Message, Weight,
 
 fn Checkpoint.apply<State, Message, Weight, Total: Summable>(
   edit self,
-  take changes: Changes<State, Message, Weight, Total>,
+  take work: RoundWork<State, Message, Weight, Total>,
 ) {
-  proved require changes.fit(@graph.node_count())
-  claim @awake == (old changes).awake and @rounds.size == old @rounds.size + 1
+  proved require work.fits(@graph.node_count())
+  claim @awake == (old work).awake and @rounds.size == old @rounds.size + 1
   claim identical(@rounds[..@rounds.size - 1], old @rounds)
-  claim identical(@rounds[@rounds.size - 1].total, (old changes).total)
-  claim counts_batches(
-    (old changes).activity,
-    old @graph,
-    (old changes).edges,
-    @rounds[@rounds.size - 1].activity,
-  )
-  claim @mail.exact_count() == (old changes).outbox.size()
-  claim @woken.is_empty() and @batch_activity == old @batch_activity
-  claim @states.size == old @states.size
-  claim is_changed_by(old @graph, (old changes).edges, @graph)
-  claim every node: Int {
-    identical(@mail.inbox(node), (old changes).outbox.held_for(node))
+  claim identical(@rounds[@rounds.size - 1].total, (old work).total)
+  claim @rounds[@rounds.size - 1].activity == Activity {
+    ..(old work).activity,
+    edges_added: added_in((old work).edges),
+    edges_removed: removed_in(old @graph, (old work).edges),
   }
 
-  claim every entry in (old changes).states { identical(@states[entry.0], entry.1) }
+  claim @mail.exact_count() == (old work).outbox.size()
+  claim @woken.is_empty() and @batch_activity == old @batch_activity
+  claim @states.size == old @states.size
+  claim is_changed_by(old @graph, (old work).edges, @graph)
+  claim every node: Int {
+    identical(@mail.inbox(node), (old work).outbox.held_for(node))
+  }
+
+  claim every entry in (old work).states { identical(@states[entry.0], entry.1) }
   claim every node in 0..@states.size {
-    (any entry in (old changes).states { entry.0 == node })
+    (any entry in (old work).states { entry.0 == node })
       or identical(@states[node], (old self).states[node])
   }
 
-  Changes { states, edges, awake, outbox, activity, total } = take changes
-  var counts = activity
-  make_edge_changes(edit @graph, edges, edit counts)
-
+  RoundWork { states, edges, awake, outbox, activity, total } = take work
+  counts = make_edge_changes(edit @graph, edges)
   for (id, state) in take states { @states[id] = state }
 
   @awake = awake
@@ -243,27 +239,35 @@ fn Checkpoint.apply<State, Message, Weight, Total: Summable>(
   @mail = outbox.into_mail()
   prove every node in @mail.recipients { @mail.inbox(node).size > 0 and @graph.has_node(node) }
   @dropped_total = none
-  @rounds.push(Round { activity: counts, total })
+  @rounds.push(Round {
+    activity: Activity { ..activity, edges_added: counts.added, edges_removed: counts.removed },
+    total,
+  })
 }
 
-// Makes each batch of changes, and counts the edges that were added and removed.
+data EdgeCounts { added: Int = 0, removed: Int = 0 }
+
+// Makes each node's edge changes, and returns how many edges that added and removed.
 fn make_edge_changes<Weight: Owned + Copy>(
   edit graph: Graph<Weight>,
-  batches: [EdgeBatch<Weight>],
-  edit counts: Activity,
-) {
-  proved require are_in_order(batches, graph.node_count())
-  claim is_changed_by(old graph, batches, graph)
-  claim counts_batches(old counts, old graph, batches, counts)
+  by_node: [NodeEdgeChanges<Weight>],
+) -> EdgeCounts {
+  proved require are_in_order(by_node, graph.node_count())
+  claim is_changed_by(old graph, by_node, graph)
+  claim result.added == added_in(by_node) and result.removed == removed_in(old graph, by_node)
 
-  for at, (id, edge_changes) in batches {
-    invariant is_changed_by(old graph, batches[..at], graph)
-    invariant counts_batches(old counts, old graph, batches[..at], counts)
+  var counts = EdgeCounts {}
+  for at, (id, edge_changes) in by_node {
+    invariant is_changed_by(old graph, by_node[..at], graph)
+    invariant counts.added == added_in(by_node[..at])
+    invariant counts.removed == removed_in(old graph, by_node[..at])
 
     added = edge_changes.count(change => change is :add(_))
     edges_before = graph.edges_from(id).size
     graph.change_edges(id, edge_changes)
-    counts.edges_added += added
-    counts.edges_removed += edges_before + added - graph.edges_from(id).size
+    counts.added += added
+    counts.removed += edges_before + added - graph.edges_from(id).size
   }
+
+  counts
 }

@@ -440,6 +440,6 @@ fn Run.play_round(edit self) fails BadAddress {
   }
 
   proof @checkpoint.steppers_have_all_mail()
-  changes = @checkpoint.take_steps(@algorithm)
-  @checkpoint.apply(changes)
+  work = @checkpoint.take_steps(@algorithm)
+  @checkpoint.apply(work)
 }

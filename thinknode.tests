@@ -187,12 +187,12 @@ test "edges change when the round ends, and mail sent along a removed edge still
   expect report.rounds.map(round => round.activity.edges_added) == [0, 4]
 }
 
-fn change_edges(node: Node<Int>, _inbox: [Int], changes: [EdgeChange]) -> Outcome<Int, Int> {
+fn rewire(node: Node<Int>, _inbox: [Int], changes: [EdgeChange]) -> Outcome<Int, Int> {
   Outcome { state: 1, edge_changes: if node.id == 1 { copy changes } else { [:remove(1)] } }
 }
 
 test "an edge change wakes nobody" {
-  step = change_edges(_, _, [EdgeChange<()>.add(Edge { to: 0, weight: () })])
+  step = rewire(_, _, [EdgeChange<()>.add(Edge { to: 0, weight: () })])
   report = Run.new(unconnected(2), Algorithm { step }, _ => 0).finish()
   expect report.rounds.map(round => round.activity) == [Activity { steps: 2, edges_added: 1 }]
 }
@@ -200,7 +200,7 @@ test "an edge change wakes nobody" {
 test "an edge change that names no node fails its round, and the other changes aren't made" {
   graph = graphs.from_pairs(2, [(0, 1)])
   bad = each(EdgeChange<()>.add(Edge { to: 2, weight: () }), EdgeChange<()>.remove(2))
-  var run = Run.new(graph, Algorithm { step: change_edges(_, _, [bad]) }, _ => 0)
+  var run = Run.new(graph, Algorithm { step: rewire(_, _, [bad]) }, _ => 0)
   expect run.advance() fails BadAddress { round: 0, from: 1, to: 2 }
   expect run.graph() == graph and run.states() == [0, 0]
 }

@@ -2,8 +2,8 @@
 
 part of thinknode
 
-// Whether the changes are exactly those of these nodes' steps.
-spec fn Changes.are_from(
+// Whether the work is exactly that of these nodes' steps.
+spec fn RoundWork.is_from(
   self,
   checkpoint: Checkpoint<State, Message, Weight, Total>,
   algorithm: Algorithm<State, Message, Weight, Total>,
@@ -20,23 +20,23 @@ spec fn Changes.are_from(
 }
 
 // Whether the edge changes are exactly those of these nodes' steps.
-spec fn Changes.have_edges_from(
+spec fn RoundWork.has_edges_from(
   self,
   checkpoint: Checkpoint<State, Message, Weight, Total>,
   algorithm: Algorithm<State, Message, Weight, Total>,
   nodes: [Int],
 ) -> Bool {
-  (every batch in @edges {
-    nodes.has(batch.0) and identical(batch.1, checkpoint.edge_changes_of(algorithm, batch.0))
+  (every entry in @edges {
+    nodes.has(entry.0) and identical(entry.1, checkpoint.edge_changes_of(algorithm, entry.0))
   })
     and every node in nodes {
       checkpoint.edge_changes_of(algorithm, node).size == 0 or is_listed(@edges, node)
     }
 }
 
-// Whether the changes count these nodes' steps and messages, and have as many edges to add and
+// Whether the work counts these nodes' steps and messages, and has as many edges to add and
 // remove. Edges aren't counted until they're changed.
-spec fn Changes.have_counts_from(
+spec fn RoundWork.has_counts_from(
   self,
   checkpoint: Checkpoint<State, Message, Weight, Total>,
   algorithm: Algorithm<State, Message, Weight, Total>,
@@ -51,61 +51,47 @@ spec fn Changes.have_counts_from(
     and removed_in(checkpoint.graph, @edges) == checkpoint.count_removed(algorithm, nodes)
 }
 
-spec fn added_in<Weight>(batches: [EdgeBatch<Weight>]) -> Int {
-  batches.sum(batch => added_by(batch.1))
+spec fn added_in<Weight>(by_node: [NodeEdgeChanges<Weight>]) -> Int {
+  by_node.sum(entry => added_by(entry.1))
 }
 
 spec fn removed_in<Weight: Owned + Copy>(
   graph: Graph<Weight>,
-  batches: [EdgeBatch<Weight>],
+  by_node: [NodeEdgeChanges<Weight>],
 ) -> Int {
-  batches.sum(batch => removed_at(graph, batch.0, batch.1))
+  by_node.sum(entry => removed_at(graph, entry.0, entry.1))
 }
 
-// Whether `after` is `before` with the edges that these batches add and remove counted too.
-spec fn counts_batches<Weight: Owned + Copy>(
-  before: Activity,
-  graph: Graph<Weight>,
-  batches: [EdgeBatch<Weight>],
-  after: Activity,
-) -> Bool {
-  after.steps == before.steps
-    and after.messages_sent == before.messages_sent
-    and after.messages_delivered == before.messages_delivered
-    and after.edges_added == before.edges_added + added_in(batches)
-    and after.edges_removed == before.edges_removed + removed_in(graph, batches)
+spec fn is_listed<Weight>(by_node: [NodeEdgeChanges<Weight>], node: Int) -> Bool {
+  any entry in by_node { entry.0 == node }
 }
 
-spec fn is_listed<Weight>(batches: [EdgeBatch<Weight>], node: Int) -> Bool {
-  any batch in batches { batch.0 == node }
-}
-
-// Whether each batch is for a different node of the graph, in ascending order.
-spec fn are_in_order<Weight>(batches: [EdgeBatch<Weight>], node_count: Int) -> Bool {
-  (every batch in batches { 0 <= batch.0 < node_count }) and every j in 0..batches.size {
-    every i in 0..j { batches[i].0 < batches[j].0 }
+// Whether each entry is for a different node of the graph, in ascending order.
+spec fn are_in_order<Weight>(by_node: [NodeEdgeChanges<Weight>], node_count: Int) -> Bool {
+  (every entry in by_node { 0 <= entry.0 < node_count }) and every j in 0..by_node.size {
+    every i in 0..j { by_node[i].0 < by_node[j].0 }
   }
 }
 
-// Whether `after` is `before` with these batches of changes made, and no others.
+// Whether `after` is `before` with these edge changes made, and no others.
 spec fn is_changed_by<Weight: Owned + Copy>(
   before: Graph<Weight>,
-  batches: [EdgeBatch<Weight>],
+  by_node: [NodeEdgeChanges<Weight>],
   after: Graph<Weight>,
 ) -> Bool {
   after.node_count() == before.node_count()
-    and after.edge_count() == before.edge_count() + added_in(batches) - removed_in(before, batches)
-    and (every batch in batches {
-      before.has_node(batch.0)
-        and identical(after.edges_from(batch.0), edges_after(before.edges_from(batch.0), batch.1))
+    and after.edge_count() == before.edge_count() + added_in(by_node) - removed_in(before, by_node)
+    and (every entry in by_node {
+      before.has_node(entry.0)
+        and identical(after.edges_from(entry.0), edges_after(before.edges_from(entry.0), entry.1))
     })
     and every node in 0..before.node_count() {
-      is_listed(batches, node) or identical(after.edges_from(node), before.edges_from(node))
+      is_listed(by_node, node) or identical(after.edges_from(node), before.edges_from(node))
     }
 }
 
-// Whether the changes name only nodes that the graph has.
-spec fn Changes.fit(self, node_count: Int) -> Bool {
+// Whether the work names only nodes that the graph has.
+spec fn RoundWork.fits(self, node_count: Int) -> Bool {
   (every entry in @states { 0 <= entry.0 < node_count })
     and (every j in 0..@states.size {
       every i in 0..j { @states[i].0 < @states[j].0 }
