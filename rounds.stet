@@ -2,6 +2,91 @@
 
 part of thinknode
 
+fn Run.play_round(edit self) fails BadAddress {
+  spec before = old @checkpoint
+  spec algorithm = old @algorithm
+
+  // It fails exactly when a step names a node that doesn't exist, and then it changes nothing.
+  claim if fails { identical(self, old self) }
+  claim if fails problem { before.is_to_blame(algorithm, problem) }
+  claim if succeeds {
+    every node in before.steppers() { before.is_well_addressed(algorithm, node) }
+  }
+
+  claim identical(@algorithm, algorithm) and @states().size == before.states.size
+
+  // A node is only told once that it was woken.
+  claim if succeeds { @checkpoint.woken.is_empty() }
+  claim @batch_activity() == before.batch_activity and @checkpoint.has_dropped_as(before)
+
+  // One round is recorded after the earlier ones. Its total adds up the steps' contributions.
+  claim if succeeds {
+    @rounds().last() is some(round)
+      and identical(@rounds(), before.rounds + [round])
+      and identical(round.total, before.total_from(algorithm, before.steppers()))
+  }
+
+  // Each inbox has just what this round sent to it, by sender and then as sent.
+  claim if succeeds {
+    every node: Int {
+      identical(
+        @inbox(node),
+        inbox_from(before.sent_by(algorithm, before.steppers()), node, algorithm.combine),
+      )
+    }
+  }
+
+  // A node that's awake or has mail takes one step, which sees the run as it was before the round.
+  claim if succeeds {
+    every node in 0..before.states.size {
+      if before.is_due(node) {
+        before.outcome_of(algorithm, node) is some(outcome)
+          and identical(@states()[node], outcome.state)
+          and @awake_nodes().has(node) == outcome.stays_awake
+      } else {
+        identical(@states()[node], before.states[node]) and not @awake_nodes().has(node)
+      }
+    }
+  }
+
+  // A node's edges change only by its own step, as if its changes were made one at a time.
+  claim if succeeds {
+    every node in 0..before.states.size {
+      identical(
+        @graph().edges_from(node),
+        edges_after(
+          before.graph.edges_from(node),
+          if before.is_due(node) { before.edge_changes_of(algorithm, node) } else { [] },
+        ),
+      )
+    }
+  }
+
+  // The round's activity counts what its steps were given and did.
+  claim if succeeds {
+    activity = @rounds()[before.rounds.size].activity
+    activity.steps == before.steppers().size
+      and activity.messages_sent == before.count_sent(algorithm, before.steppers())
+      and activity.messages_delivered == before.mail.count_for(before.steppers())
+      and activity.edges_added == before.count_added(algorithm, before.steppers())
+      and activity.edges_removed == before.count_removed(algorithm, before.steppers())
+  }
+
+  // Whatever the rules above come to, no message or edge appears or vanishes without being counted.
+  claim if succeeds {
+    activity = @rounds()[before.rounds.size].activity
+    activity.messages_delivered == before.mail.exact_count()
+      and (algorithm.combine is not none
+        or @checkpoint.mail.exact_count() == activity.messages_sent)
+      and @graph().edge_count()
+        == before.graph.edge_count() + activity.edges_added - activity.edges_removed
+  }
+
+  proof @checkpoint.steppers_have_all_mail()
+  work = @checkpoint.take_steps(@algorithm)
+  @checkpoint.apply(work)
+}
+
 // A node, and the changes to make to its edges, in order.
 type NodeEdgeChanges<Weight> = (Int, List<EdgeChange<Weight>>)
 
