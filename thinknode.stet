@@ -2,10 +2,16 @@
 //
 // An algorithm is a step function, written from the view of one node. A Run calls it in rounds, for
 // the nodes that are awake or have mail. Nothing that a step does is seen until the next round.
+//
+// This file has what an algorithm is written with, and the calls that start, play and look inside a
+// run. `Run.change` is in batches.stet, `Run.keep_rounds` is in records.stet, and `Run.save` and
+// `Run.load` are in saving.stet.
 
 pub module
 
-part batch_rules, batches, rounds, rules, saving, proofs/batches, proofs/rounds, proofs/thinknode
+part batches, checkpoint, records, rounds, saving
+part batch_rules, rules
+part proofs/batches, proofs/rounds, proofs/thinknode
 
 import bytes { Anywhere, Bytes }
 import format
@@ -79,36 +85,6 @@ pub data Algorithm<State, Message, Weight = (), Total = ()> {
   name: AlgorithmName? = none,
 }
 
-// How much was done, in one round or in several. Messages that were combined are delivered as one.
-pub data Activity {
-  steps: Int = 0,
-  messages_sent: Int = 0,
-  messages_delivered: Int = 0,
-  edges_added: Int = 0,
-  edges_removed: Int = 0,
-}
-
-fn Activity.plus(self, other: Activity) -> Activity {
-  Activity {
-    steps: @steps + other.steps,
-    messages_sent: @messages_sent + other.messages_sent,
-    messages_delivered: @messages_delivered + other.messages_delivered,
-    edges_added: @edges_added + other.edges_added,
-    edges_removed: @edges_removed + other.edges_removed,
-  }
-}
-
-fn Activity.plus_rounds<Total>(self, rounds: [Round<Total>]) -> Activity {
-  claim result.is_sum_of(self, rounds)
-
-  var sum = self
-  for round in rounds { sum = sum.plus(round.activity) }
-  sum
-}
-
-// A round that has been played. Its total is none if no step contributed.
-pub data Round<Total = ()> { activity: Activity = Activity {}, total: Total? = none }
-
 // What a run has come to. `states` has an item for each node, and `rounds` for each round whose
 // record hasn't been dropped, oldest first.
 pub data Report<State, Weight: Owned + Copy = (), Total = ()> {
@@ -136,43 +112,6 @@ BadAddress is Shown {
   fn text(self) -> Text {
     "in round {@round}, node {@from} addressed node {@to}, which the graph doesn't have"
   }
-}
-
-// All that a paused run holds, apart from its algorithm. One that's read from bytes is refused if
-// it breaks the claims below, but only `Run.load` notices other damage.
-//
-// Total isn't Summable here, since `stet check` can't compare a program's saved types with its last
-// release's if one of them asks for that trait. The methods that need it say so.
-pub type Checkpoint<State: Owned + Copy, Message: Owned + Copy, Weight: Owned + Copy = (), Total: Owned + Copy = ()> {
-  graph: Graph<Weight>,
-  states: List<State>,
-  awake: List<Int>,
-  mail: Mail<Message>,
-  rounds: List<Round<Total>>,
-
-  // The nodes that batches have woken since the last round. They're in `awake` too.
-  woken: List<Int> = [],
-  batch_activity: BatchActivity = BatchActivity {},
-
-  // How many rounds came before those in `rounds`, and the sum of their activity.
-  rounds_dropped: Size = 0,
-  dropped_activity: Activity = Activity {},
-
-  // The last round's total, if even its record was dropped. The next round still has to see it.
-  dropped_total: Total? = none,
-}
-  claim @states.size == @graph.node_count()
-  claim every node in @awake { @graph.has_node(node) }
-  claim every i in 1..@awake.size { @awake[i - 1] < @awake[i] }
-  claim every node in @mail.recipients { @graph.has_node(node) }
-  claim every node, _ in @mail.extended { @graph.has_node(node) }
-  claim every node in @woken { @graph.has_node(node) }
-  claim every i in 1..@woken.size { @woken[i - 1] < @woken[i] }
-  claim @dropped_total is none or (@rounds.is_empty() and @rounds_dropped > 0)
-
-pub Checkpoint<State: Bytes<For>, Message: Bytes<For>, Weight: Bytes<For>, Total: Bytes<For>> is Bytes {
-  // This writes the versions of the user's records, so that older ones are upgraded when read.
-  is_saved = true
 }
 
 // An algorithm at work on a graph. It's always between two rounds.
@@ -262,37 +201,6 @@ pub fn Run.report(self) -> Report<State, Weight, Total> {
     rounds_dropped: @rounds_dropped(),
     dropped_activity: @checkpoint.dropped_activity,
   }
-}
-
-// Drops the records of all but the latest `count` rounds. Later rounds are recorded as usual. No
-// step can tell, and a report's `activity()` still counts the dropped rounds.
-pub fn Run.keep_rounds(edit self, count: Size) {
-  spec before = old @checkpoint
-
-  claim identical(@rounds(), before.rounds[max(0, before.rounds.size - count)..])
-  claim if before.rounds.size <= count { identical(self, old self) }
-  claim @checkpoint.counts_rounds_as(before)
-  claim @checkpoint.is_paused_as(before) and identical(@algorithm, old @algorithm)
-
-  // Whatever the rules above come to, no node's next step is shown anything different.
-  claim every node in 0..@states().size {
-    identical(@checkpoint.view_of(node), before.view_of(node))
-      and identical(@inbox(node), before.mail.inbox(node))
-  }
-
-  if @rounds().size > count { @checkpoint.drop_rounds(@rounds().size - count) }
-}
-
-fn Checkpoint.drop_rounds(edit self, count: Int) {
-  proved require 0 < count <= @rounds.size
-
-  @rounds_dropped += count
-  @dropped_activity = @dropped_activity.plus_rounds(@rounds[..count])
-  if count == @rounds.size { @dropped_total = @rounds[count - 1].total.take() }
-  @rounds.remove_range(0, count)
-
-  // A list keeps its room, which is only worth giving back if most of it has been emptied.
-  if count > @rounds.size { @rounds.shrink_to_fit() }
 }
 
 // Plays that many more rounds and pauses, or stops early if the run finishes. A round that fails
