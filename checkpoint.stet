@@ -22,7 +22,7 @@ pub type Checkpoint<State: Owned + Copy, Message: Owned + Copy, Weight: Owned + 
   rounds_dropped: Size = 0,
   dropped_activity: Activity = Activity {},
 
-  // The last round's total, if even its record was dropped. The next round still has to see it.
+  // The last round's total, if even its record was dropped. records.stet explains this.
   dropped_total: Total? = none,
 }
   claim @states.size == @graph.node_count()

@@ -32,6 +32,8 @@ fn Activity.plus_rounds<Total>(self, rounds: [Round<Total>]) -> Activity {
 // A round that has been played. Its total is none if no step contributed.
 pub data Round<Total = ()> { activity: Activity = Activity {}, total: Total? = none }
 
+fn Checkpoint.next_round_number(self) -> Int { @rounds_dropped + @rounds.size }
+
 // Drops the records of all but the latest `count` rounds. Later rounds are recorded as usual. No
 // step can tell, and a report's `activity()` still counts the dropped rounds.
 pub fn Run.keep_rounds(edit self, count: Size) {
@@ -51,6 +53,20 @@ pub fn Run.keep_rounds(edit self, count: Size) {
   if @rounds().size > count { @checkpoint.drop_rounds(@rounds().size - count) }
 }
 
+// The next round's steps have to see the last round's total, whichever records have been dropped.
+// That total lives in its round's record, so that a large one is never copied or saved twice. If
+// even that record is dropped, the total moves to `dropped_total`, until a newer round is recorded.
+// The three functions below are the only code that uses that field.
+
+// Lends the previous round's total, which `@rounds.last()?.total` would copy.
+fn Checkpoint.last_total(self) -> read Total? {
+  claim identical(result, @previous_total())
+
+  round = @rounds.last() else return @dropped_total
+  round.total
+}
+
+// Drops the oldest `count` records.
 fn Checkpoint.drop_rounds(edit self, count: Int) {
   proved require 0 < count <= @rounds.size
 
@@ -61,4 +77,10 @@ fn Checkpoint.drop_rounds(edit self, count: Int) {
 
   // A list keeps its room, which is only worth giving back if most of it has been emptied.
   if count > @rounds.size { @rounds.shrink_to_fit() }
+}
+
+fn Checkpoint.record_round(edit self, take round: Round<Total>) {
+  // No step will see an earlier total again, so keeping it would only take up room in each save.
+  @dropped_total = none
+  @rounds.push(round)
 }

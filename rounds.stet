@@ -114,16 +114,6 @@ fn Checkpoint.due_nodes(self) -> List<Int> {
   nodes
 }
 
-fn Checkpoint.next_round_number(self) -> Int { @rounds_dropped + @rounds.size }
-
-// Lends the previous round's total, which `@rounds.last()?.total` would copy.
-fn Checkpoint.last_total(self) -> read Total? {
-  claim identical(result, @previous_total())
-
-  round = @rounds.last() else return @dropped_total
-  round.total
-}
-
 fn Checkpoint.step_node(
   self,
   algorithm: Algorithm<State, Message, Weight, Total>,
@@ -323,8 +313,7 @@ fn Checkpoint.apply<State, Message, Weight, Total: Summable>(
   @woken.clear()
   @mail = outbox.into_mail()
   prove every node in @mail.recipients { @mail.inbox(node).size > 0 and @graph.has_node(node) }
-  @dropped_total = none
-  @rounds.push(Round {
+  @record_round(Round {
     activity: Activity { ..activity, edges_added: counts.added, edges_removed: counts.removed },
     total,
   })
