@@ -271,7 +271,7 @@ labels = components.labels_from(loaded.finish())
 ## What's proved
 The rules below are proved for stand-in algorithms over Ints (proved.stet), whose step, combiner, total and initial states can give any answers. **The proofs aren't repeated for your own types or functions.**
 
-**A round** (the claims of `Run.play_round`, in the terms of rules.stet)
+**A round** (the claims of `Run.play_round`, in the terms of round_rules.stet)
 - Each inbox has exactly the messages that the round sent to that node, once each, by sender and then as sent. With a combiner, it has the one message that they combine into, from first to last.
 - A node that's awake or has mail gets the state and the sleep that its step asks for, given its inbox and the run as it was before the round. Its `was_woken` is true in round 0, or if a batch has woken it since the last round, and at no other time. Any other node keeps its state and stays asleep.
 - A node's edges are what its step's changes make of them, taken one at a time. No other edge changes.

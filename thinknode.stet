@@ -10,7 +10,7 @@
 pub module
 
 part batches, checkpoint, records, rounds, saving
-part batch_rules, rules
+part batch_rules, record_rules, round_rules, run_rules
 part proofs/batches, proofs/rounds, proofs/thinknode
 
 import bytes { Anywhere, Bytes }

@@ -2,18 +2,6 @@
 
 part of thinknode
 
-// These count every round, whether or not its record has been dropped.
-spec fn Checkpoint.rounds_played(self) -> Int { @rounds_dropped + @rounds.size }
-
-internal spec fn Run.rounds_played(self) -> Int { @checkpoint.rounds_played() }
-
-internal spec fn Report.rounds_played(self) -> Int { @rounds_dropped + @rounds.size }
-
-// The total that the next round's steps should see.
-spec fn Checkpoint.previous_total(self) -> Total? {
-  if @rounds.is_empty() { @dropped_total } else { @rounds[@rounds.size - 1].total }
-}
-
 spec fn Checkpoint.is_due(self, node: Int) -> Bool {
   @awake.has(node) or @mail.inbox(node).size > 0
 }
@@ -146,40 +134,6 @@ spec fn removed_at<Weight: Owned + Copy>(
   if graph.has_node(node) { removed_by(graph.edges_from(node), changes) } else { 0 }
 }
 
-spec fn Activity.is_sum_of<Total>(self, earlier: Activity, rounds: [Round<Total>]) -> Bool {
-  @steps == earlier.steps + rounds.sum(round => round.activity.steps)
-    and @messages_sent == earlier.messages_sent + rounds.sum(round => round.activity.messages_sent)
-    and @messages_delivered
-      == earlier.messages_delivered + rounds.sum(round => round.activity.messages_delivered)
-    and @edges_added == earlier.edges_added + rounds.sum(round => round.activity.edges_added)
-    and @edges_removed == earlier.edges_removed + rounds.sum(round => round.activity.edges_removed)
-}
-
-// Whether both have played as many rounds, with the same activity in all.
-spec fn Checkpoint.counts_rounds_as(
-  self,
-  other: Checkpoint<State, Message, Weight, Total>,
-) -> Bool {
-  @rounds_played() == other.rounds_played() and every sum: Activity {
-    sum.is_sum_of(@dropped_activity, @rounds) == sum.is_sum_of(other.dropped_activity, other.rounds)
-  }
-}
-
-spec fn Checkpoint.has_dropped_as(self, other: Checkpoint<State, Message, Weight, Total>) -> Bool {
-  @rounds_dropped == other.rounds_dropped and @dropped_activity == other.dropped_activity
-}
-
-// Whether both are the same, apart from their records of rounds.
-spec fn Checkpoint.is_paused_as(self, other: Checkpoint<State, Message, Weight, Total>) -> Bool {
-  identical(@graph, other.graph)
-    and identical(@states, other.states)
-    and identical(@mail, other.mail)
-    and @awake == other.awake
-    and @woken == other.woken
-    and @batch_activity == other.batch_activity
-    and identical(@previous_total(), other.previous_total())
-}
-
 // Every node that a step names, with its messages before its edge changes.
 spec fn Outcome.addresses(self) -> [Int] {
   @messages.map(letter => letter.to) + @edge_changes.map(change => match change {
@@ -216,40 +170,4 @@ spec fn Checkpoint.is_to_blame(
     and outcome.addresses().has(problem.to)
     and outcome.first_stray(@states.size) == problem.to
     and every node in 0..problem.from { not @is_due(node) or @is_well_addressed(algorithm, node) }
-}
-
-// The run one round later, or as it is if it's finished. It's none if that round fails.
-fn Run.next(self) -> Run<State, Message, Weight, Total>? {
-  var run = copy self
-  if not run.is_finished() {
-    run.play_round() catch _ { return none }
-  }
-
-  run
-}
-
-// The run that many rounds later, with no pauses.
-internal spec fn Run.after(self, round_count: Int) -> Run<State, Message, Weight, Total>? {
-  decreases round_count
-
-  if round_count <= 0 { return self }
-  (try @after(round_count - 1)).next()
-}
-
-internal spec fn Run.ends_with(self, report: Report<State, Weight, Total>) -> Bool {
-  @is_finished() and @is_shown_by(report)
-}
-
-spec fn Run.is_shown_by(self, report: Report<State, Weight, Total>) -> Bool {
-  identical(report.states, @checkpoint.states)
-    and identical(report.graph, @checkpoint.graph)
-    and identical(report.rounds, @checkpoint.rounds)
-    and report.batch_activity == @checkpoint.batch_activity
-    and report.rounds_dropped == @checkpoint.rounds_dropped
-    and report.dropped_activity == @checkpoint.dropped_activity
-}
-
-// Whether the run can go no further, because its next round fails with this address.
-internal spec fn Run.is_stuck_on(self, problem: BadAddress) -> Bool {
-  @checkpoint.is_to_blame(@algorithm, problem)
 }
