@@ -1,12 +1,31 @@
 // An example: counts the fewest edges that lead from a source to each node.
 //
-// A node keeps the smallest count that reaches it, and offers its neighbors one more. Unless an
-// edge is added, that's the first, because a message travels one edge in each round.
+// A node keeps the lowest count that reaches it, and offers its neighbors one more. The first part
+// of this file is the whole algorithm, and can be copied by itself. The second lets a run grow.
 
 pub module
 
 import ./graphs { Graph, UnknownNode }
 import ./thinknode { Algorithm, Change, Letter, Node, Outcome, Run }
+
+// Returns each node's count, or none if it can't be reached.
+pub fn count<Weight: Owned + Copy>(take graph: Graph<Weight>, source: Int) -> List<Int?>
+    fails UnknownNode {
+  run = start(graph, source)
+  report = run.finish() catch _ { panic("counts are only sent along edges") }
+  report.states
+}
+
+// Sets up a run whose states end as the counts. Edges are only followed the way that they point.
+pub fn start<Weight: Owned + Copy>(take graph: Graph<Weight>, source: Int) -> Run<Int?, Int, Weight>
+    fails UnknownNode {
+  if not graph.has_node(source) { fail UnknownNode { node: source } }
+  Run.new(graph, algorithm(), node => if node == source { 0 } else { none })
+}
+
+pub fn algorithm<Weight>() -> Algorithm<Int?, Int, Weight> {
+  Algorithm { step, combine: smaller, name: "thinknode/hops 1" }
+}
 
 fn step<Weight>(node: Node<Int?, Weight>, inbox: [Int]) -> Outcome<Int?, Int, Weight> {
   // It only names its neighbors, which is why a run can't fail.
@@ -15,16 +34,20 @@ fn step<Weight>(node: Node<Int?, Weight>, inbox: [Int]) -> Outcome<Int?, Int, We
     any edge in node.edges { edge.to == letter.to }
   }
 
-  var hop_count: Int? = node.state
-  if inbox.min() is some(offer) and improves(offer, hop_count) { hop_count = offer }
+  hop_count = lowest(node.state, inbox)
 
-  // Only the source starts with a count.
+  // Every node is woken in round 0, which is how a count that it starts with gets passed on.
   is_news = node.was_woken or hop_count != node.state
   if is_news and hop_count is some(known) {
     return Outcome { state: hop_count, messages: node.to_neighbors(known + 1) }
   }
 
   Outcome { state: hop_count }
+}
+
+// The count that a node has once it has read its mail.
+fn lowest(hop_count: Int?, inbox: [Int]) -> Int? {
+  if inbox.min() is some(offer) and improves(offer, hop_count) { offer } else { hop_count }
 }
 
 fn improves(offer: Int, hop_count: Int?) -> Bool {
@@ -34,16 +57,7 @@ fn improves(offer: Int, hop_count: Int?) -> Bool {
 
 fn smaller(a: Int, b: Int) -> Int { min(a, b) }
 
-pub fn algorithm<Weight>() -> Algorithm<Int?, Int, Weight> {
-  Algorithm { step, combine: smaller, name: "thinknode/hops 1" }
-}
-
-// Sets up a run whose states end as the counts. Edges are only followed the way that they point.
-pub fn start<Weight: Owned + Copy>(take graph: Graph<Weight>, source: Int) -> Run<Int?, Int, Weight>
-    fails UnknownNode {
-  if not graph.has_node(source) { fail UnknownNode { node: source } }
-  Run.new(graph, algorithm(), node => if node == source { 0 } else { none })
-}
+// The rest of this file adds nodes and edges to a run, without starting it again.
 
 // Adds a node with no edges, at any pause, and returns its number.
 pub fn add_node<Weight: Owned + Copy>(edit run: Run<Int?, Int, Weight>) -> Int {
@@ -125,14 +139,5 @@ fn is_lower(a: Letter<Int>, b: Letter<Int>) -> Bool { a.message < b.message }
 
 // This includes unread mail, so that a second call at the same pause builds on the first.
 fn lowest_at<Weight: Owned + Copy>(run: Run<Int?, Int, Weight>, node: Int) -> Int? {
-  state = run.states()[node]
-  if run.inbox(node).min() is some(offer) and improves(offer, state) { offer } else { state }
-}
-
-// Returns each node's count, or none if it can't be reached.
-pub fn count<Weight: Owned + Copy>(take graph: Graph<Weight>, source: Int) -> List<Int?>
-    fails UnknownNode {
-  run = start(graph, source)
-  report = run.finish() catch _ { panic("counts are only sent along edges") }
-  report.states
+  lowest(run.states()[node], run.inbox(node))
 }
