@@ -177,8 +177,8 @@ fn ending_of(run: AnyRun) -> Ending {
   :reported(run.finish() catch problem { return :failed(problem) })
 }
 
-// A saved checkpoint is always accepted, and is read back just as it was.
-pub proof fn saving_changes_nothing(checkpoint: Checkpoint<Int, Int, Int, Int>) {
+// A checkpoint that's written by `bytes.encode` is always accepted, and is read back as it was.
+pub proof fn bare_checkpoint_is_read_back(checkpoint: Checkpoint<Int, Int, Int, Int>) {
   claim identical(
     bytes.try_decode<Checkpoint<Int, Int, Int, Int>>(bytes.encode(checkpoint)),
     some(checkpoint),

@@ -1,4 +1,4 @@
-// The definitions and the lemma behind the claim in proved.stet.
+// The definitions and the lemma behind `pausing_changes_nothing`, in proved.stet.
 
 part of proved
 

@@ -1,4 +1,5 @@
-// What holds partway through a round, as definitions for the helpers' claims in rounds.stet.
+// What holds partway through a round, as definitions for the helpers' claims in rounds.stet. Those
+// about edge changes serve batches.stet too.
 
 part of thinknode
 
