@@ -1,7 +1,7 @@
 import graph as reference
 import random
 import ./graphs
-import /test/shapes { line_by, path, path_pairs, path_through, shuffled_numbers }
+import ./tests/shapes { line_by, path, path_pairs, path_through, shuffled_numbers }
 
 test "edges join nodes whichever way they point, and a lone node is its own component" {
   graph = graphs.from_pairs(7, [(4, 1), (4, 6), (5, 2), (2, 5), (3, 3)])

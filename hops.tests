@@ -1,6 +1,6 @@
 import graph as reference
 import ./graphs
-import /test/shapes
+import ./tests/shapes
 
 test "hops follow the edges' direction, by the shortest way" {
   graph = graphs.from_pairs(6, [(1, 2), (2, 3), (3, 4), (1, 3), (4, 1), (0, 1)])

@@ -2,7 +2,7 @@ import sim
 import tasks
 import ./graphs
 import ./tests/algorithms { bracket }
-import /test/shapes { path, readme_graph }
+import ./tests/shapes { path, readme_graph }
 
 fn unconnected(node_count: Size) -> Graph { Graph.new(node_count) }
 

@@ -7,7 +7,7 @@ import thinknode { Algorithm, Change, Checkpoint, Letter, Node, Outcome, Run }
 import thinknode/components
 import thinknode/graphs { Graph }
 import thinknode/hops
-import ./shapes { line_by, path, path_through, shuffled_numbers }
+import ../tests/shapes { line_by, path, path_through, shuffled_numbers }
 
 const node_count = 1_000_000
 

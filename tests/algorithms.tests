@@ -1,6 +1,6 @@
 // The algorithms that the tests share. The two steps are README.md's.
 import thinknode { Algorithm, AlgorithmName, Node, Outcome, Run }
-import /test/shapes { readme_graph }
+import ./shapes { readme_graph }
 
 const scores = [9, 1, 2, 3]
 

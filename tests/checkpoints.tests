@@ -3,7 +3,7 @@ import thinknode { Checkpoint, Round, Run }
 import thinknode/graphs { Edge }
 import thinknode/hops
 import ./erratic { Setup, expect_saving_is_harmless }
-import /test/shapes { path }
+import ./shapes { path }
 
 test "a run that's saved after every round gives the same report or failure" (setup: Setup) {
   expect_saving_is_harmless(setup, :bare_checkpoint)

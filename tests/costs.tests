@@ -4,7 +4,7 @@
 import thinknode { Algorithm, Node, Outcome, Run }
 import thinknode/graphs { Edge, Graph }
 import thinknode/totals { Summable }
-import /test/shapes { path }
+import ./shapes { path }
 
 const large = 2_000_000
 const path_length = 50_000

@@ -4,7 +4,7 @@ import thinknode/components
 import thinknode/graphs { Graph, UnknownNode }
 import thinknode/hops
 import ./old_saves
-import /test/shapes { path, three_pairs }
+import ./shapes { path, three_pairs }
 
 test "a hop count is brought up to date after each addition" {
   var run = hops.start(path(6), 0)

@@ -10,7 +10,7 @@ import codec
 import thinknode { Activity, Algorithm, Checkpoint, Node, Outcome, Run }
 import thinknode/components
 import thinknode/hops
-import /test/shapes { path, three_pairs }
+import ./shapes { path, three_pairs }
 
 fn from_hex(lines: [Str]) -> List<u8> {
   codec.from_hex(lines.join("")) else panic("that isn't hex")

@@ -5,7 +5,7 @@ import thinknode/graphs { Graph }
 import thinknode/hops
 import ./algorithms { highest_named, start_highest }
 import ./erratic { Setup, expect_saving_is_harmless }
-import /test/shapes { path }
+import ./shapes { path }
 
 test "a hop count that's saved and loaded around every round ends as it should" {
   var run = Run.load(hops.start(path(6), 0).save(), hops.algorithm<()>())

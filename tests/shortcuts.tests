@@ -3,7 +3,7 @@ import random
 import thinknode { BatchActivity, Run }
 import thinknode/graphs { Edge, Graph, UnknownNode }
 import thinknode/hops
-import /test/shapes { path, path_pairs }
+import ./shapes { path, path_pairs }
 
 fn add_at_one_pause(edit run: Run<Int?, Int>, pairs: [(Int, Int)]) {
   hops.add_edges(edit run, pairs.map(((from, to)) => (from, to, ())))
