@@ -74,8 +74,6 @@ Histogram is Summable {
 }
 ```
 
-If your total still has a `plus(self, other)`, rewrite it as `add(edit self, other)`, and have it change `self` to what it returned. Its totals stay the same.
-
 ## Runs
 | Call | What it does |
 |-|-|
@@ -85,188 +83,21 @@ If your total still has a `plus(self, other)`, rewrite it as `add(edit self, oth
 | `play_on()` | Plays until the run is finished. If your algorithm may never settle, call `advance(limit)` and check `is_finished()` instead. |
 | `report()` | Returns a Report of the `states`, `graph`, `rounds` and `batch_activity` so far, at any pause. It's a copy. |
 | `finish()` | Plays on, and turns the run into its Report with no copy. If you'll use the run again, call `play_on()`. |
-| `change(batch)` | Makes a list of changes (see Changing a run). |
-| `keep_rounds(count)` | Drops the records of all but the latest `count` rounds (see Dropping old records). |
+| `change(batch)` | Makes a list of changes (see [Changing a run](docs/changing.md)). |
+| `keep_rounds(count)` | Drops the records of all but the latest `count` rounds (see [Dropping old records](docs/changing.md#dropping-old-records)). |
 | `states()`, `graph()`, `rounds()`, `rounds_dropped()`, `batch_activity()`, `awake_nodes()`, `inbox(node)` | Look inside a paused run. |
-| `save()`, `Run.load(saved, algorithm)` | Turn a run into bytes, and back (see Saving). |
+| `save()`, `Run.load(saved, algorithm)` | Turn a run into bytes, and back (see [Saving](docs/saving.md)). |
 | `Run.resume(checkpoint, algorithm)` | Carries on from a `run.checkpoint`. Pass the algorithm that it came from. |
 
 Each of the `rounds` has its `total` and its `activity`: the steps taken, messages sent and delivered, and edges added and removed. `report.activity()` adds them up.
 
 If a step names a node that doesn't exist, the call fails with a `BadAddress`, and that whole round is left unplayed. An `advance` of several rounds keeps those before it.
 
-## Changing a run
-`run.change(batch)` makes a list of `Change<State, Message, Weight>`, in order. Call it at any pause: before round 0, between rounds, after a round that failed, or once the run is finished. A finished run that now has an awake node or mail goes on with the next round number.
-
-| Change | What it does |
-|-|-|
-| `:add_node(state)` | Adds a node with the next number and no edges, and wakes it. Later changes can name it. |
-| `:add_edge(from, to, weight)` | Adds an edge, and wakes nothing. |
-| `:remove_edges(from, to)` | Removes every edge from one node to the other, and wakes nothing. |
-| `:set_state(node, state)` | Replaces a state, and wakes nothing. |
-| `:send(node, message)` | Puts a message after the node's pending mail. A combiner folds it in last. |
-| `:wake(node)`, `:wake_all` | Gives a step in the next round, with `was_woken` set. Waking twice is the same as once. |
-
-If a change names a node that doesn't exist by then, the whole batch is refused with a `BadChange`, which has the first such change's `position`, from 0, and that `node`. An edge's start is checked before its end.
-
-A batch isn't a round, so the next round still sees the last one's total. `batch_activity` counts the nodes added, edges added, edges removed and messages sent by all batches. Those messages count as delivered in the round that reads them.
-
-### A growing graph
-This goes on from the `graph`, `scores` and `algorithm` at the top of this page.
-
-```stet
-var run = Run.new(graph, algorithm, node => scores[node])
-run.play_on()
-run.change([:add_edge(2, 3, ()), :add_node(5), :add_edge(3, 4, ()), :wake(2)])
-run.play_on()
-Console.print("{run.states()}")  // [9, 9, 9, 9, 9]
-```
-
-The examples have their own `add_node` and `add_edge`, for a run from `hops.start`, `components.start` or `components.start_shuffled`. After those, at any pause, the run ends with the same counts or labels as a fresh one on the grown graph, and only the nodes that the news reaches take extra steps. `add_edge` refuses an end that doesn't exist with an `UnknownNode`, and changes nothing. **The examples don't repair their answers after any other change,** such as a removal, so start a fresh run then.
-
-```stet
-var labeling = components.start_shuffled(graph)
-labeling.play_on()
-added = components.add_node(edit labeling)
-components.add_edge(edit labeling, added, 3, ())  // () is the edge's weight.
-labeling.play_on()
-Console.print("{components.labels_from(labeling.report())}")  // [0, 0, 0, 3, 3]
-```
-
-**To give a hop count many edges at one pause, pass them all to one `hops.add_edges`.** Its time grows about in step with the edges, in any order, and the part of the graph that their news reaches. With `add_edge`, each edge's news spreads by itself, and the time can grow with the square of the graph's size. A shortcut at every tenth node of a path of 200,000 took 3 minutes that way, and 50 ms with `add_edges`. It refuses them all with an `UnknownNode` if any end doesn't exist.
-
-```stet
-var counting = hops.start(graph, 0)
-counting.play_on()
-hops.add_edges(edit counting, [(2, 3, ()), (0, 2, ())])  // Each is (from, to, weight).
-counting.play_on()
-Console.print("{counting.states().map(count => count else -1)}")  // [0, 1, 1, 2]
-```
-
-### A job in two phases
-Let the first phase finish, and wake the nodes for the second. None has to stay awake to wait for it. For more phases, say which is next in a message or a state.
-
-```stet
-// First the highest scores spread. Then, when it's woken, each node adds its score to the total.
-fn spread_then_sum(node: Node<Int, (), Int>, inbox: [Int]) -> Outcome<Int, Int, (), Int> {
-  if node.was_woken and node.round > 0 {
-    return Outcome { state: node.state, contribution: node.state }
-  }
-
-  highest = max(node.state, inbox.max() else node.state)
-  is_news = node.round == 0 or highest > node.state
-  Outcome { state: highest, messages: if is_news { node.to_neighbors(highest) } else { [] } }
-}
-```
-
-```stet
-var job = Run.new(graph, Algorithm { step: spread_then_sum }, node => scores[node])
-job.play_on()
-job.change([:wake_all])
-job.play_on()
-Console.print("{job.rounds().last()?.total else 0}")  // 30
-```
-
-## Dropping old records
-A run holds a record of each round, so one that goes on for long keeps growing. `run.keep_rounds(count)` keeps the latest `count` records, which is zero or more, and drops any older ones. Call it at any pause. It acts once, so call it regularly, and the run stops growing with its rounds, both in memory and in its saves.
-
-```stet
-var run = Run.new(graph, algorithm, node => scores[node])
-run.play_on()
-run.keep_rounds(2)
-Console.print("{run.rounds().map(round => round.activity.steps)}")  // [2, 1]
-Console.print("{run.rounds_dropped()} dropped")  // 1 dropped
-Console.print("{run.report().activity().steps} steps")  // 7 steps
-```
-
-The run and its report list the records that are left, oldest first, so `rounds()[i]` is round number `rounds_dropped() + i`. A report has `rounds_dropped` too, and those rounds' sum as `dropped_activity`, so its `activity()` still covers every round. A report that you took earlier keeps its records.
-
-No step can tell. Even with no record left, the next round has its usual number and sees the last one's total.
-
-## Saving
-To pause for longer than the program runs, give the algorithm a `name`, which is any text but the empty one. The examples have their own. Your own types need to be `Bytes`, with no field skipped.
-
-```stet
-algorithm = Algorithm { step: spread_highest, combine: higher, name: "highest 1" }
-var run = Run.new(graph, algorithm, node => scores[node])
-run.advance(2)
-saved = run.save()  // A List<u8>, to keep wherever you like.
-
-loaded = Run.load(saved, algorithm) catch refusal {
-  Log.line("can't carry on: {refusal}")
-  return
-}
-
-Console.print("{loaded.finish().states}")  // [9, 9, 9, 3]
-```
-
-`Run.load` fails with the first `LoadError` that applies:
-
-| Case | Why |
-|-|-|
-| `:unnamed` | The algorithm has no name. |
-| `:damaged` | The bytes were changed, cut short or added to, or never came from `save`. |
-| `:other_algorithm(names)` | The save is whole, but `names.saved` isn't exactly `names.given`. |
-| `:other_types` | The save is whole and has the right name, but can't be read as the algorithm's types. |
-
-Leave out both calls' last parameters, `encode` and `decode`, which have defaults. `save` fails with the first `SaveError` that applies:
-
-| Case | Why |
-|-|-|
-| `:unnamed` | The algorithm has no name. |
-| `:skipped_field` | The type of the state, message, weight or total skips a field, at any depth, even if the run holds no such value. The run can still be played. |
-| `:too_deep` | A type that contains itself is nested more deeply than Stet's `bytes` can read. |
-
-There are two limits:
-- **The name is all that identifies an algorithm,** so put any version or setting in it, as in `name: "rank 2, damping {damping}"`. A different step under the same name gives wrong answers with no warning.
-- **The check on damage is for accidents, and not for forgery.** It's a size and a 64-bit checksum, which anyone can work out for bytes of their own.
-
-A checkpoint that was saved as `bytes.encode(run.checkpoint)` still opens with `bytes.try_decode<Checkpoint<State, Message, Weight, Total>>(saved)`, for `Run.resume`. That way checks neither the name nor for damage, and silently loses a skipped field. `Run.load` refuses its bytes as damaged.
-
-### Changing your types
-Once you've run `stet accept`, `stet check` treats the types in a run like any others that you save. It passes a new optional field, and refuses a narrower one.
-
-To change a field's unit, or make a change that the check refuses, give the type a new `version` and an `upgrade` (`stet doc HOW.migrate`). It needs no `is_saved`. States, messages, weights and totals are upgraded as they're read, from a save or a bare checkpoint, once for each version that has come since.
-
-```stet
-data AccountV1 is Bytes { dollars: u32 }
-data Account { cents: Int }
-
-Account is Bytes {
-  version = 2
-  fn upgrade(take old: AccountV1) -> Account { Account { cents: Int(old.dollars) * 100 } }
-}
-```
-
-- **Saves and checkpoints from before the package upgraded them count as version 1,** since they don't say which they hold. If your type was already at a later version when it wrote one, that's upgraded again with no warning, or refused if it can't be read as version 1.
-- **If you accepted the type with a `Bytes` line of its own,** `stet check` says that it may also be saved where versions aren't written, as it would without a run. If you only save it in runs, run the `stet accept … Account:same` that it suggests, which vouches for that type alone.
-- **A checkpoint inside a record of your own** only has versions if that record's line says `is_saved = true`. The bytes from `save` have them wherever you keep them.
-- **A plain number can't be upgraded to a record** as a state or a message, and such a save is refused as other types. If one may change, make it a record from the start.
-
-### Updating the package
-Saves and checkpoints from before the package had batches open as runs that have had none, and those from before `keep_rounds` as runs that have dropped nothing. Those versions can't read today's. An earlier save that skipped a field still loads, with that field's default. A pattern that lists every field of a Node or a Report now needs the new fields too, or `..`, and a match on a SaveError needs `:skipped_field`.
-
-If you ran `stet accept` with an earlier version, Stet may say that it can't compare the saved types. **Run the `stet accept … saved:same` that it suggests only while your own saved types are unchanged** since your last accept. It vouches for every type, even those outside the run, so it would let through a change that makes your old data unreadable. Update the package, accept, and only then change your types. If you've changed some already, put them back until you've accepted.
-
-## Speed
-A run uses one core. A round's cost depends on its steps and messages, and not on the nodes that sleep, though removing edges takes a pass over that node's edges. With a million nodes, labeling a random graph of three million edges took about 6 s, labeling a grid took 4 s, and counting hops along a path, in a million rounds, took 0.1 s. Saving a run in which every node had mail took about 20 ms, and loading it 30 ms.
-
-A round copies neither the algorithm's settings nor the total that its steps are shown. A total is added up in place, so its time grows in step with its contributions. But a step returns a whole new state, and `combine` returns a new message. So a large state is copied at each of its node's steps, and a combined message that grows may be copied for each thing that's added to it.
-
-A batch's cost depends on its changes, in any order, and not on past rounds, or on the sleeping nodes and the mail that it leaves alone. Waking a million nodes and writing to each took 0.1 s, and 10,000 turns of adding to a path of a million and playing on took 3 ms in all. Two things are paid for once in each batch, so put many such changes in one. Removing edges takes a pass over that node's edges. Waking a node shifts the awake nodes that have higher numbers, so 100,000 batches that each woke one node, from last to first with no round between them, took 1 s. `report()` copies the whole run, so look at `states()` between small changes.
-
-Dropping records takes a pass over those that go, and shifts those that stay. A million turns of sending a message, playing on and keeping 100 records took 0.2 s, and left a save of 5 KB for 1,000 nodes. Keeping 10,000 after each turn took 10 s, so if you keep that many, drop less often.
-
-`components.label` shuffles the nodes' numbers for its run, so that no ordinary way of numbering or shuffling a graph slows it down. The shuffle's seed is a hash of the graph's nodes and edges, so the same graph always gives the same run. **That's no secret, so a graph that's built or grown on purpose can still be slow,** taking time that grows with the square of its size. `components.start` can't shuffle, since its states are the labels. On a long path or a grid that's numbered in order, most of its nodes change their label in every round, so a path of 20,000 nodes or a grid of 500 by 500 takes it about 13 s. For a labeling that's as quick as `label` and can be paused, use `start_shuffled`. Its states aren't the labels, so end with `labels_from`.
-
-```stet
-var run = components.start_shuffled(graph)
-run.advance(100)
-saved = run.save()
-
-loaded = Run.load(saved, components.shuffled_algorithm<()>())  // () is the graph's Weight.
-labels = components.labels_from(loaded.finish())
-```
+## Where to read more
+- [Changing a run](docs/changing.md) shows how to add nodes, edges and messages between rounds, run a job in phases, and drop old records.
+- [Saving](docs/saving.md) shows how to keep a paused run as bytes, and says which mistakes loading can't notice.
+- [Updating](docs/updating.md) says what to do when you take a new version of this package, or change a type that you've saved. Read it before you do either.
+- [Speed](docs/speed.md) says what each call costs, and which uses are slow.
 
 ## What's proved
 The rules below are proved for stand-in algorithms over Ints (proved.stet), whose step, combiner, total and initial states can give any answers. **The proofs aren't repeated for your own types or functions.**
