@@ -20,14 +20,12 @@
 17. No ordinary numbering or shuffle of the graph that a shuffled labeling starts with slows it, and the same graph always gives the same run.
 
 ## Other rules
-- A step can't add or remove nodes.
 - A message is still delivered if its sender removes the edge to that node in the same step.
 - Removing an edge that isn't there does nothing, provided that the node it names exists.
 - If a round has several bad addresses, the failure names the first, by sender, with a step's messages before its edge changes.
 - Messages that were combined count as sent one by one, whether a step or a batch sent them, and as one delivered, in the round that reads them.
 - A batch counts each edge that it removes, even one that it added.
 - A graph with no nodes is finished before any round, and advancing a finished run does nothing.
-- A component's label is its smallest node, whichever way the edges point. Hops follow the edges' direction, and an unreachable node has no count.
 - A hop count takes any offer that's lower than its own, so a starting count that a caller gives `hops.algorithm()` can be lowered too.
 - `hops.add_edges` works out the new counts itself, and sends each improved node its own. So no state changes until the next round, and those count as a batch's messages. Its failure names the first missing end, with an edge's start before its end.
 - A save records its types' versions but not the types, so under the right name it loads as any that its bytes can be read as, such as F64s for F32s.

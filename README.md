@@ -1,9 +1,11 @@
 # Think Like a Node
 
-A Stet package for graph algorithms that are written from the view of one node. You write a step function, which takes a node and its inbox, and returns a new state, messages and edge changes. The package runs it in synchronized rounds, wakes only the nodes that have something to do, and returns the final states and activity counts. Between rounds, you can change a run and carry on.
+This is a Stet package for running your own graph algorithms. Many of those, such as finding shortest routes or connected groups, are easiest to write from the view of one node that hears from its neighbors.
 
-## Start here
-Add this folder to your program with `stet add PATH/TO/THIS/FOLDER me/thinknode`.
+You write what one node does with the messages that it has been sent, as a function called a *step*. The package calls it in rounds, for just the nodes that have something to do, and delivers each message in the next round. When every node is asleep and no message is left, you get each node's final state, and counts of the work that was done. Between rounds, you can pause a run, look inside it, change it or save it.
+
+## Your first algorithm
+Add the package to your program with `stet add PATH/TO/THIS/FOLDER me/thinknode`. Then put this in src/main.stet, and run it with `stet run`.
 
 ```stet
 import me/thinknode { Algorithm, Node, Outcome, Run }
@@ -27,26 +29,43 @@ fn main() {
   var run = Run.new(graph, algorithm, node => scores[node])
 
   run.advance(2)  // Plays two rounds, and pauses.
-  Console.print("{run.states()}")  // [9, 9, 2, 3]
+  Console.print("after two rounds: {run.states()}")
 
   report = run.finish()
-  Console.print("{report.states} in {report.activity().steps} steps")  // [9, 9, 9, 3] in 7 steps
+  Console.print("at the end: {report.states}, in {report.activity().steps} steps")
 
   // Two algorithms come with the package.
-  Console.print("{components.label(graph)}")  // [0, 0, 0, 3]
-  Console.print("{hops.count(graph, 0).map(count => count else -1)}")  // [0, 1, 2, -1]
+  Console.print("components: {components.label(graph)}")
+  Console.print("hops from node 0: {hops.count(graph, 0).map(count => count else -1)}")
 }
 ```
 
-demo/main.stet is a longer program, with named nodes, weights and a total. components.stet and hops.stet are short enough to copy from.
+It prints this:
 
-## Graphs
-Nodes are numbered from 0, and edges go one way. Make a graph with `graphs.from_pairs`, or for weights, with `Graph<Weight>.new(node_count)`, `add_node()` and `add_edge(from, to, weight)`. `both_ways()` adds the opposite of each edge. Loops and repeated edges are allowed.
+```text
+after two rounds: [9, 9, 2, 3]
+at the end: [9, 9, 9, 3], in 7 steps
+components: [0, 0, 0, 3]
+hops from node 0: [0, 1, 2, -1]
+```
 
-## Steps
-A step is a named function from a `Node<State, Weight, Total>` and an inbox to an `Outcome<State, Message, Weight, Total>`. Leave out `Weight` and `Total` if you use neither, or write `()` for one. To give a step a setting, store it with the function, as in `step: my_step(_, _, damping)`. A step can't fail or use ports, so it reports trouble in its state or its total.
+The graph has four nodes, with edges from 0 to 1 and from 1 to 2, and each node starts with its score as its state. In round 0, every node is woken, and sends its score along its edges. In round 1, node 1 hears of the 9 and passes it on. In round 2, node 2 hears of it and has nobody to tell, so the run is finished.
 
-A Node has `id`, `state`, `edges`, `round` (from 0), `node_count`, `total` and `was_woken`. That's true in round 0, and in the first round completed after a batch woke the node, even if it was already awake. Mail and staying awake don't count. An Outcome has:
+The last two lines use the package's examples. `components.label` gives each node the smallest number in its connected component, whichever way the edges point. `hops.count` gives the fewest edges that lead from a source to each node, following their direction, or none if the node can't be reached.
+
+To write your own, copy from [components.stet](components.stet) or the first part of [hops.stet](hops.stet). [demo/main.stet](demo/main.stet) is a longer program, with named nodes, weights and a total.
+
+## Making a graph
+Nodes are numbered from 0, and edges go one way. Loops and repeated edges are allowed. `graphs.from_pairs` makes a graph with no weights. For one with weights, start with `Graph<Weight>.new(node_count)`, and call `add_node()` and `add_edge(from, to, weight)`. `both_ways()` returns the graph with the opposite of each edge added.
+
+## Writing a step
+A step is a named function that takes a `Node<State, Weight, Total>` and an inbox, and returns an `Outcome<State, Message, Weight, Total>`. You choose those four types. Leave out `Weight` and `Total` if you use neither, or write `()` for the one that you don't use.
+
+Every node takes a step in round 0. After that, a node only takes one if it has mail or is awake. Nothing that a step does is seen until the next round.
+
+The Node tells a step its `id`, `state` and `edges`, the number of the `round`, the graph's `node_count` and the last round's `total`. It also has `was_woken`, which is true in round 0. Later you can wake a node with a *batch*, which is a list of changes that you make between rounds. `was_woken` is then true in the first round that's completed, even if the node was already awake. Getting mail or staying awake doesn't set it.
+
+The Outcome says what the node does. It can't add or remove nodes.
 
 | Field | What it does |
 |-|-|
@@ -56,11 +75,11 @@ A Node has `id`, `state`, `edges`, `round` (from 0), `node_count`, `total` and `
 | `contribution` | Adds to this round's total, which the next round sees as `node.total`. That's none if no step contributed. |
 | `stays_awake` | Asks for a step in the next round. Otherwise the node sleeps until it gets mail or a batch wakes it. |
 
-Every node takes a step in round 0. Nothing that a step does is seen until the next round.
+A step can't fail or use ports, so it reports trouble in its state or its total. To give it a setting, store that with the function, as in `step: my_step(_, _, damping)`.
 
-- **Inboxes** are in order of the sender's number, and then as sent. Batches' messages come last. If you need the sender, put it in the message.
-- **With `combine`,** a node's messages are folded into one, from first to last.
-- **A total** can be an Int or an F64, which is summed in order of node. For several totals, or a largest value, make a record `totals.Summable` by giving it an `add`, which adds a later contribution to it in place.
+An inbox is in order of the sender's number, and then as sent, with any messages from batches last. If you need the sender, put it in the message. If you give the algorithm a `combine` function, as the program above does, each node's messages are folded into one, from first to last.
+
+A total lets the nodes work out one value together, such as how many of them changed. It can be an Int or an F64, and is summed in order of node. For several totals, or a largest value, make a record `totals.Summable` by giving it an `add`, which adds a later contribution to it in place.
 
 ```stet
 import me/thinknode/totals { Summable }
@@ -74,7 +93,9 @@ Histogram is Summable {
 }
 ```
 
-## Runs
+## Running it
+A Run is an algorithm at work on a graph, and is always paused between two rounds.
+
 | Call | What it does |
 |-|-|
 | `Run.new(graph, algorithm, initial_state)` | Sets up a run, paused before round 0. |
@@ -89,9 +110,35 @@ Histogram is Summable {
 | `save()`, `Run.load(saved, algorithm)` | Turn a run into bytes, and back (see [Saving](docs/saving.md)). |
 | `Run.resume(checkpoint, algorithm)` | Carries on from a `run.checkpoint`. Pass the algorithm that it came from. |
 
-Each of the `rounds` has its `total` and its `activity`: the steps taken, messages sent and delivered, and edges added and removed. `report.activity()` adds them up.
+A run keeps a record of each round in `rounds`. A record has the round's `total` and its `activity`, which counts the steps taken, the messages sent and delivered, and the edges added and removed. `report.activity()` adds up the activity of every round that was played, including those whose records have been dropped from `rounds`.
 
 If a step names a node that doesn't exist, the call fails with a `BadAddress`, and that whole round is left unplayed. An `advance` of several rounds keeps those before it.
+
+## What's proved, and what's only tested
+Stet proves these rules, which [The proofs in detail](#the-proofs-in-detail) states exactly:
+- Each message arrives once, in the next round, and inboxes are in the order that's given above.
+- Just the nodes that are awake or have mail take a step, and a round does what those steps ask, or fails and changes nothing. Its counts are exact.
+- A run is finished exactly when every node sleeps and no message is pending.
+- Pausing and resuming never changes how a run ends.
+- A batch has the effect of its changes made one at a time, or is refused and has none.
+- Dropping records changes nothing that the next round's steps see, and every round is still counted.
+- Loading a save gives the run that was saved. A save is refused if one byte was changed, if it was cut short or added to, or if it has another algorithm's name.
+
+The proofs have three limits:
+- **They aren't repeated for your own types or functions.** They're made for stand-in algorithms over Ints (proved.stet), whose step, combiner, total and initial states can give any answers.
+- They're about calls that return or fail. They don't say that a run ever ends, or that a round or a batch never panics. Nor do they say what's left after a panic, such as one in your step or combiner.
+- `Run.resume` has to be given the algorithm that its checkpoint came from, and doesn't check that. `Run.load` checks only the name.
+
+The rest is only tested:
+- The two examples' answers are compared with Stet's graph library, and after additions, with a fresh run. Tests also check which nodes take steps, and that `hops.add_edges` lowers each count only once.
+- Tests add up Int and F64 totals.
+- Tests check that a whole run with records dropped along the way ends as it would without, and that its save stays small.
+- Tests save and load types other than the stand-ins', including the examples' runs. They check that `save` accepts a named algorithm's run, unless a type skips a field or a value is nested too deeply.
+- Tests open earlier versions' saves, and check that a save of other types and a bare checkpoint that's cut short are refused.
+- Generated runs check that values are upgraded across three versions of a type. A script checks that `stet check` says the same of a change to a type, whether or not it's in a run.
+- Tests of speed check that a large setting, total, weight or sleeping state doesn't slow a round, that a total that grows is added up quickly, and that a shuffled path is labeled in a few steps for each node.
+
+A plain model of the spec also checks whole runs, including those that fail and those that mix batches with rounds, saves and dropped records. One script checks graphs of a million nodes, and another runs the program at the top of this page.
 
 ## Where to read more
 - [Changing a run](docs/changing.md) shows how to add nodes, edges and messages between rounds, run a job in phases, and drop old records.
@@ -99,8 +146,8 @@ If a step names a node that doesn't exist, the call fails with a `BadAddress`, a
 - [Updating](docs/updating.md) says what to do when you take a new version of this package, or change a type that you've saved. Read it before you do either.
 - [Speed](docs/speed.md) says what each call costs, and which uses are slow.
 
-## What's proved
-The rules below are proved for stand-in algorithms over Ints (proved.stet), whose step, combiner, total and initial states can give any answers. **The proofs aren't repeated for your own types or functions.**
+## The proofs in detail
+All of these have the three limits above.
 
 **A round** (the claims of `Run.play_round`, in the terms of round_rules.stet)
 - Each inbox has exactly the messages that the round sent to that node, once each, by sender and then as sent. With a combiner, it has the one message that they combine into, from first to last.
@@ -111,7 +158,7 @@ The rules below are proved for stand-in algorithms over Ints (proved.stet), whos
 - The counts balance. Every message that was pending is counted as delivered. Without a combiner, as many are left pending as were sent. The number of edges changes by those added less those removed.
 - It fails exactly when a message or an edge change names a node that doesn't exist. It then names the first such address, and changes nothing.
 
-**A run**
+**A run** (the claims in thinknode.stet and proved.stet, in the terms of run_rules.stet)
 - It starts with the given graph and states, every node awake, no mail and nothing dropped.
 - `is_finished()` is true exactly when every node sleeps and no message is pending, and `play_on()` and `finish()` only succeed with a finished run. A report has just what its run has.
 - `advance` plays that many rounds, unless the run finishes first. If it fails, the run is paused just before the round that failed.
@@ -126,7 +173,7 @@ The rules below are proved for stand-in algorithms over Ints (proved.stet), whos
 - The nodes and edges that it adds and the messages that it sends are counted exactly, and the number of edges changes by those added less those removed. A round leaves those counts alone.
 - In the two examples, `add_node` returns the new node's number. `add_edge` and `hops.add_edges` fail exactly when an end doesn't exist, and then change nothing.
 
-**Dropping records** (the claims of `Run.keep_rounds`)
+**Dropping records** (the claims of `Run.keep_rounds`, in the terms of record_rules.stet)
 - It leaves exactly the latest records, unchanged and in order, and counts the rest as dropped. If there are no more than were asked for, it changes nothing.
 - A report sums to the same activity after it as before. A round adds just its own record, and neither a round nor a batch changes the count or the sum of those dropped, so every round is counted exactly once.
 - The states, edges, mail, awake and woken nodes, and batches' counts stay as they were. Each step of the next round sees just what it would have seen without the drop, including the round's number and the last total.
@@ -139,24 +186,7 @@ The rules below are proved for stand-in algorithms over Ints (proved.stet), whos
 
 **A graph.** `new`, `from_pairs`, `add_node`, `add_edge` and `both_ways` make exactly the nodes and edges that they should, and fail only when an edge's end doesn't exist. `to_neighbors` addresses one copy of the message along each edge.
 
-**Where the proofs stop**
-- They're about calls that return or fail. They don't say that a run ever ends, or that a round or a batch never panics. Nor do they say what's left after a panic, such as one in your step or combiner.
-- `Run.resume` has to be given the algorithm that its checkpoint came from, and doesn't check that. `Run.load` checks only the name.
-
-**Only tested**
-- The two examples' answers, which are compared with Stet's graph library. After additions they're compared with a fresh run, and tests check which nodes take steps, and that `hops.add_edges` lowers each count only once.
-- That a whole run with records dropped along the way ends as it would without, and that its save stays small.
-- That `save` accepts a named algorithm's run, unless one of its types skips a field.
-- Saving and loading any types but the stand-ins', including the examples' runs.
-- Opening an earlier version's saves, and refusing a save of other types or a bare checkpoint that's cut short.
-- Upgrading a run's values, which drawn runs check across three versions of a type.
-- That `stet check` says the same of a change to a type, whether or not it's in a run.
-- Adding up Int and F64 totals.
-- Speed. Tests check that a large setting, total, weight or sleeping state doesn't slow a round, that a total that grows is added up quickly, and that a shuffled path is labeled in a few steps for each node.
-
-A plain model of the spec also checks whole runs, including those that fail and those that mix batches with rounds, saves and dropped records. A script checks graphs of a million nodes.
-
-**Checked at run time**
+## What's checked at run time
 - A change to several bytes of a save is left to its checksum, which misses about one in 2^64.
 - A bare checkpoint is refused when it's read if it names a node that its graph doesn't have, has the wrong number of states, has its mail or its awake or woken nodes out of order, has dropped a negative number of records, or holds a dropped total that can't be its last round's. Other damage to one isn't noticed, and can give wrong answers.
 - An empty name panics, so for text from outside use `AlgorithmName.of(text)`, which gives none instead.

@@ -1,5 +1,5 @@
 # Speed
-A run uses one core. The times on this page were all measured on one machine, so use them to compare the calls.
+A run uses one core. The times on this page are rough, and will differ on your machine.
 
 ## Rounds
 A round's cost depends on its steps and messages, and not on the nodes that sleep. It copies neither the algorithm's settings nor the total that its steps are shown. A total is added up in place, so its time grows in step with its contributions.
