@@ -45,3 +45,5 @@ saved = run.save()
 loaded = Run.load(saved, components.shuffled_algorithm<()>())  // () is the graph's Weight.
 labels = components.labels_from(loaded.finish())
 ```
+
+The shuffle only covers the nodes that a run starts with, so start with as many as you can. An empty shuffled run that was given a million nodes by `add_node`, and then a path's edges from its far end, took 27 s. With the nodes there from the start, it took 0.7 s.
